@@ -1,0 +1,66 @@
+// Places and directions, seen from above with north at the top.
+import math { pi }
+
+// A compass bearing in whole degrees: 0 is north, and 90 is east.
+pub type Bearing = Int where 0 <= it < 360
+
+// A square of ground, with room for one person. x grows to the east, and y to the south.
+pub data Tile { x: Int, y: Int }
+
+// Light is traced on a finer grid than the tiles.
+pub data Dot { x: Int, y: Int }
+
+pub const dots_per_tile = 4
+
+// Turns clockwise, or the other way if `degrees` is negative.
+pub fn turned(bearing: Bearing, degrees: Int) -> Bearing { (bearing + degrees).floor_mod(360) }
+
+pub fn Tile.center(self) -> Dot {
+  Dot { x: @x * dots_per_tile + dots_per_tile / 2, y: @y * dots_per_tile + dots_per_tile / 2 }
+}
+
+pub fn Dot.tile(self) -> Tile {
+  Tile { x: @x.floor_div(dots_per_tile), y: @y.floor_div(dots_per_tile) }
+}
+
+// Returns the dot that's nearest to the point `distance` dots away on this bearing.
+pub fn Dot.toward(self, bearing: Bearing, distance: Int) -> Dot {
+  Dot {
+    x: @x + scaled(distance, sines[bearing]),
+    y: @y - scaled(distance, sines[turned(bearing, 90)]),
+  }
+}
+
+// The sine of each bearing, times `sine_scale`. Whole numbers keep a beam's path exact.
+const sine_scale = 65_536
+
+const sines: List<Int> = List.filled_by(360, degrees => {
+  sine = (F64(degrees) * pi / 180.0).sin()
+  (sine * F64(sine_scale)).round().to_int() else panic("a sine is finite")
+})
+
+fn scaled(distance: Int, sine: Int) -> Int {
+  (distance * sine + sine_scale / 2).floor_div(sine_scale)
+}
+
+// The shorter turn from one bearing to another, which is positive if it's clockwise.
+pub spec fn turn_between(from: Int, to: Int) -> Int {
+  turn = to - from
+  if turn > 180 { turn - 360 } else if turn <= -180 { turn + 360 } else { turn }
+}
+
+// Returns where a mirror throws the sunlight, or none if the sun is behind it or edge-on. `sun` is
+// the bearing toward the sun, and `facing` points straight out of the mirror.
+pub fn reflect(sun: Bearing, facing: Bearing) -> Bearing? {
+  claim (result is not none) == (-90 < turn_between(sun, facing) < 90)
+
+  // The light leaves at the angle at which it came in, on the other side.
+  claim if result is some(beam) { turn_between(facing, beam) == turn_between(sun, facing) }
+
+  // No light goes through the back of the mirror.
+  claim if result is some(beam) { -90 < turn_between(facing, beam) < 90 }
+
+  incidence = turned(facing, -sun)
+  if 90 <= incidence <= 270 { return none }
+  turned(facing, incidence)
+}
