@@ -1,0 +1,25 @@
+// The game's colors. Whatever matters to play also has its own glyph, for terminals without color.
+import extra/tui { Color }
+
+pub const night: Color = :rgb(20, 18, 32)
+pub const paper: Color = :rgb(236, 230, 218)
+pub const faint: Color = :rgb(142, 138, 160)
+pub const gold: Color = :rgb(255, 222, 89)
+pub const dancer: Color = :rgb(214, 40, 140)
+
+pub const sunny_road: Color = :rgb(84, 78, 76)
+pub const sunny_sidewalk: Color = :rgb(128, 114, 96)
+pub const sunny_lawn: Color = :rgb(72, 116, 62)
+pub const shady_road: Color = :rgb(36, 38, 58)
+pub const shady_sidewalk: Color = :rgb(58, 58, 82)
+pub const shady_lawn: Color = :rgb(34, 66, 58)
+pub const road_paint: Color = :rgb(140, 134, 126)
+pub const shade_texture: Color = :rgb(76, 78, 108)
+pub const leaves: Color = :rgb(116, 164, 88)
+
+// A taller building has a paler roof.
+pub fn roof(floors: Int) -> Color {
+  :rgb(u8(88 + 9 * floors), u8(44 + 6 * floors), u8(42 + 4 * floors))
+}
+
+pub fn roof_tiles(floors: Int) -> Color { roof(floors - 3) }

@@ -1,0 +1,42 @@
+// One visit of the parade, which goes forward a tick at a time.
+import ./city { Sun }
+import ./geometry { Tile }
+import ./route { Heading, Lane }
+
+pub const tick_length = 50ms
+
+// Progress is counted in fractions of a step, so that the pace can vary.
+const progress_per_step = 56
+const full_pace = 8
+const finish_line = route.last_step * progress_per_step
+
+pub type Parade {
+  pub readonly sun: Sun,
+  pub readonly progress: Int = 0,
+  pub readonly lane: Lane = 0,
+}
+  claim 0 <= @progress <= finish_line
+
+pub fn Parade.new(sun: Sun) -> Parade { Parade { sun } }
+
+// The dancer's place on the route.
+pub fn Parade.step(self) -> Int { @progress / progress_per_step }
+
+pub fn Parade.dancer_tile(self) -> Tile { route.place(@step(), @lane) }
+
+pub fn Parade.is_over(self) -> Bool { @progress == finish_line }
+
+// Steps across the street. Nothing happens at the outside lane, or if `toward` is along the street.
+pub fn Parade.sidestep(edit self, toward: Heading) {
+  claim @progress == old @progress
+
+  ahead = route.block_at(@step()).heading
+  to_the_right = ahead.dx * toward.dy - ahead.dy * toward.dx
+  @lane = Lane.of(@lane + to_the_right) else return
+}
+
+pub fn Parade.tick(edit self) {
+  claim @progress == min(old @progress + full_pace, finish_line)
+
+  @progress = min(@progress + full_pace, finish_line)
+}

@@ -1,0 +1,29 @@
+fn parade_at(step: Int, sun: Sun = :midday) -> Parade {
+  Parade { ..Parade.new(sun), progress: step * progress_per_step }
+}
+
+test "the parade takes a step every seven ticks, and stops at the end" {
+  var parade = parade_at(route.last_step - 2)
+  for _ in 0..7 { parade.tick() }
+  expect parade.step() == route.last_step - 1 and not parade.is_over()
+  for _ in 0..20 { parade.tick() }
+  expect parade.step() == route.last_step and parade.is_over()
+}
+
+test "a sidestep goes the way that it points, as far as the outside lane" {
+  var parade = parade_at(10)
+  parade.sidestep(:north)
+  expect parade.dancer_tile() == Tile { x: 10, y: 63 }
+  for _ in 0..9 { parade.sidestep(:south) }
+  expect parade.dancer_tile() == Tile { x: 10, y: 66 }
+
+  parade = parade_at(74)
+  parade.sidestep(:west)
+  expect parade.dancer_tile() == Tile { x: 63, y: 54 }
+}
+
+test "the dancer can't step ahead of the parade or fall behind it" {
+  var parade = parade_at(10)
+  parade.sidestep(each(Heading.east, Heading.west))
+  expect parade.dancer_tile() == Tile { x: 10, y: 64 }
+}
