@@ -1,6 +1,8 @@
 // One visit of the parade, which goes forward a tick at a time.
 import ./city { Sun }
-import ./geometry { Tile }
+import ./costume { Mirror, Pose }
+import ./geometry { Tile, turned }
+import ./light { Beam, Scene }
 import ./route { Heading, Lane }
 
 pub const tick_length = 50ms
@@ -14,10 +16,14 @@ pub type Parade {
   pub readonly sun: Sun,
   pub readonly progress: Int = 0,
   pub readonly lane: Lane = 0,
+  pub pose: Pose,
 }
   claim 0 <= @progress <= finish_line
 
-pub fn Parade.new(sun: Sun) -> Parade { Parade { sun } }
+// She starts with the cape turned to the sun.
+pub fn Parade.new(sun: Sun) -> Parade {
+  Parade { sun, pose: Pose { facing: turned(sun.bearing, 180) } }
+}
 
 // The dancer's place on the route.
 pub fn Parade.step(self) -> Int { @progress / progress_per_step }
@@ -25,6 +31,19 @@ pub fn Parade.step(self) -> Int { @progress / progress_per_step }
 pub fn Parade.dancer_tile(self) -> Tile { route.place(@step(), @lane) }
 
 pub fn Parade.is_over(self) -> Bool { @progress == finish_line }
+
+pub fn Parade.mirrors(self) -> List<Mirror> { @pose.mirrors(@dancer_tile()) }
+
+fn Parade.scene(self) -> Scene { Scene { sun: @sun } }
+
+pub fn Parade.beams(self) -> List<Beam> {
+  claim every beam in result {
+    @mirrors().has(beam.mirror) and light.is_true_beam(@scene(), beam)
+  }
+
+  scene = @scene()
+  @mirrors().filter_map(mirror => scene.beam_from(mirror))
+}
 
 // Steps across the street. Nothing happens at the outside lane, or if `toward` is along the street.
 pub fn Parade.sidestep(edit self, toward: Heading) {
@@ -39,4 +58,5 @@ pub fn Parade.tick(edit self) {
   claim @progress == min(old @progress + full_pace, finish_line)
 
   @progress = min(@progress + full_pace, finish_line)
+  @pose.tick()
 }

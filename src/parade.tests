@@ -27,3 +27,18 @@ test "the dancer can't step ahead of the parade or fall behind it" {
   parade.sidestep(each(Heading.east, Heading.west))
   expect parade.dancer_tile() == Tile { x: 10, y: 64 }
 }
+
+test "a spin swings the beams twice as far as the dancer turns" {
+  var parade = Parade.new(:midday)
+  expect parade.beams().map(beam => beam.bearing) == [165, 195, 225]
+  parade.pose.spin = :clockwise
+  for _ in 0..5 { parade.tick() }
+  expect parade.beams().map(beam => beam.bearing) == [185, 215, 245]
+}
+
+test "a shadow takes the beams, and an open arm can reach out of it" {
+  var parade = parade_at(20)
+  expect parade.beams().is_empty()
+  parade.pose.is_right_open = true
+  expect parade.beams().map(beam => beam.mirror.part) == [:right_arm]
+}

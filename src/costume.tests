@@ -1,0 +1,35 @@
+const spot = Tile { x: 0, y: 0 }
+
+test "the cape is on her back, and has three panels at different angles" {
+  mirrors = Pose { facing: 0 }.mirrors(spot)
+  expect mirrors.map(mirror => mirror.facing) == [165, 180, 195]
+  expect mirrors.all(mirror => mirror.at.tile().y == 1)
+}
+
+test "each arm opens two more panels, on its own side" {
+  left = Pose { facing: 0, is_left_open: true }.mirrors(spot)
+  expect left.size == 5
+  expect left.count(mirror => mirror.part == :left_arm and mirror.at.tile().x < 0) == 2
+
+  right = Pose { facing: 0, is_right_open: true }.mirrors(spot)
+  expect right.size == 5
+  expect right.count(mirror => mirror.part == :right_arm and mirror.at.tile().x > 0) == 2
+}
+
+test "a spin carries on past north" {
+  var pose = Pose { facing: 2, spin: :counterclockwise }
+  for _ in 0..2 { pose.tick() }
+  expect pose.facing == 358
+}
+
+test "no panel can throw light back through the dancer" {
+  for facing in 0..360 {
+    for mirror in Pose { facing, is_left_open: true, is_right_open: true }.mirrors(spot) {
+      for angle in -89..=89 {
+        for distance in 0..12 {
+          expect mirror.at.toward(turned(mirror.facing, angle), distance).tile() != spot
+        }
+      }
+    }
+  }
+}
