@@ -1,5 +1,6 @@
 // The game's colors. Whatever matters to play also has its own glyph, for terminals without color.
 import extra/tui { Color }
+import ./costume { Part }
 
 pub const night: Color = :rgb(20, 18, 32)
 pub const paper: Color = :rgb(236, 230, 218)
@@ -23,3 +24,19 @@ pub fn roof(floors: Int) -> Color {
 }
 
 pub fn roof_tiles(floors: Int) -> Color { roof(floors - 3) }
+
+// Each part's beams have their own color, so the player can see which arm to close.
+pub table sequins(part: Part) -> Color {
+  :cape      => gold
+  :left_arm  => :rgb(255, 150, 220)
+  :right_arm => :rgb(120, 236, 255)
+}
+
+// Mixes `percent` of `tint` into `base`.
+pub fn tinted(base: Color, tint: Color, percent: Int) -> Color {
+  (:rgb(red, green, blue), :rgb(tint_red, tint_green, tint_blue)) =
+    (base, tint) else panic("every color in the palette is RGB")
+  :rgb(mix(red, tint_red, percent), mix(green, tint_green, percent), mix(blue, tint_blue, percent))
+}
+
+fn mix(from: Int, to: Int, percent: Int) -> u8 { u8(from + (to - from) * percent / 100) }

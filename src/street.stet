@@ -1,7 +1,9 @@
 // Draws the parade from above. A tile is two columns wide and one row tall, which looks square.
 import extra/tui { Color, Frame, Style }
 import ./city { Sun }
-import ./geometry { Tile }
+import ./costume { Part }
+import ./geometry { Dot, Tile, dots_per_tile }
+import ./light { Beam }
 import ./palette
 import ./parade { Parade }
 import ./route
@@ -14,12 +16,25 @@ pub fn draw(edit frame: Frame, parade: Parade) {
   corner = Tile { x: middle.x - frame.columns / 4, y: middle.y - frame.rows / 2 }
   camera = Camera { corner, sun: parade.sun }
 
+  beams = parade.beams()
   draw_ground(edit frame, camera)
-  draw_dancer(edit frame, camera, parade)
+  draw_beams(edit frame, camera, beams)
+  draw_dancer(edit frame, camera, parade, beams)
 }
 
 fn Camera.put(self, edit frame: Frame, tile: Tile, text: Str, style: Style) {
   frame.put(2 * (tile.x - @corner.x), tile.y - @corner.y, text, style)
+}
+
+// Draws one glyph over the ground, in the half of a tile that has this dot.
+fn Camera.put_at_dot(self, edit frame: Frame, dot: Dot, glyph: Str, color: Color, glow: Int) {
+  tile = dot.tile()
+  background = palette.tinted(ground_look(@sun, tile).fill, color, glow)
+  frame.put(dot.x.floor_div(2) - 2 * @corner.x, tile.y - @corner.y, glyph, Style {
+    color,
+    background,
+    bold: true,
+  })
 }
 
 fn draw_ground(edit frame: Frame, camera: Camera) {
@@ -73,7 +88,43 @@ fn road_marking(tile: Tile) -> Str {
   }
 }
 
-fn draw_dancer(edit frame: Frame, camera: Camera, parade: Parade) {
+// A Braille character is two dots wide and four tall, so it can show each dot that a beam crosses.
+const blank_braille: u32 = 0x2800
+const braille_bits: [[u32; 2]; 4] = [[0x01, 0x08], [0x02, 0x10], [0x04, 0x20], [0x40, 0x80]]
+
+data BeamCell { part: Part, bits: u32 = 0 }
+
+fn draw_beams(edit frame: Frame, camera: Camera, beams: [Beam]) {
+  var cells = Map<Dot, BeamCell>()
+  for beam in beams {
+    for distance in 0..beam.length {
+      dot = beam.dot(distance)
+      (across, down) = (dot.x.floor_mod(2), dot.y.floor_mod(dots_per_tile))
+      top_left = Dot { x: dot.x - across, y: dot.y - down }
+      edit cell = cells.get_or_insert(top_left, BeamCell { part: beam.mirror.part })
+      cell.bits |= braille_bits[down][across]
+    }
+  }
+
+  for top_left, cell in cells {
+    glyph = Char.of(blank_braille + cell.bits) else panic("Braille has all 256 patterns")
+    camera.put_at_dot(edit frame, top_left, "{glyph}", palette.sequins(cell.part), glow: 16)
+  }
+
+  // People are drawn later, so this spot of light only stays on a wall.
+  for beam in beams {
+    color = palette.sequins(beam.mirror.part)
+    camera.put_at_dot(edit frame, beam.dot(beam.length), "✶", color, glow: 35)
+  }
+}
+
+fn draw_dancer(edit frame: Frame, camera: Camera, parade: Parade, beams: [Beam]) {
+  for mirror in parade.mirrors() {
+    is_lit = beams.any(beam => beam.mirror == mirror)
+    (glyph, glow) = if is_lit { ("◆", 40) } else { ("◇", 10) }
+    camera.put_at_dot(edit frame, mirror.at, glyph, palette.sequins(mirror.part), glow)
+  }
+
   style = Style { color: palette.paper, background: palette.dancer, bold: true }
   camera.put(edit frame, parade.dancer_tile(), "()", style)
 }

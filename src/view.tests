@@ -45,6 +45,41 @@ test "an arrow moves the dancer across the street" {
   expect game.row_of("()") == 11
 }
 
+test "a and d start a spin, and s stops it" {
+  var game = Game.new()
+  start = game.parade.pose.facing
+  game.press("d")
+  game.wait(5)
+  expect game.parade.pose.facing == start + 10
+  game.press("A")
+  game.wait(2)
+  game.press("s")
+  game.wait(2)
+  expect game.parade.pose.facing == start + 6
+}
+
+test "z and x each open an arm, and close it again" {
+  var game = Game.new()
+  expect game.screen().count("◆") == 3
+  game.press("z")
+  expect game.screen().count("◆") == 5 and game.parade.pose.is_left_open
+  game.press("x")
+  expect game.screen().count("◆") == 7
+  game.press("z")
+  expect game.screen().count("◆") == 5 and game.parade.pose.is_right_open
+}
+
+fn has_beam(screen: Str) -> Bool {
+  screen.char_list().any(char => char is '\u{2801}'..='\u{28ff}')
+}
+
+test "beams are drawn in the sun, and not in a shadow" {
+  var game = Game.new()
+  expect has_beam(game.screen())
+  while game.parade.step() < 20 { game.wait(1) }
+  expect not has_beam(game.screen()) and game.screen().count("◇") == 3
+}
+
 test "a screen of any size can be drawn" (columns: u8, rows: u8) {
   _ = Game.new((Int(columns), Int(rows)))
 }
