@@ -1,10 +1,11 @@
 // Follows sunlight from a mirror to whatever stops it.
 import ./city { Sun }
 import ./costume { Mirror }
+import ./crowd { Crowd }
 import ./geometry { Bearing, Dot, Tile, reflect }
 
 // All that decides where light can go.
-pub data Scene { sun: Sun }
+pub data Scene { sun: Sun, crowd: read Crowd }
 
 // It leaves its mirror on `bearing`, and hits something `length` dots away.
 pub data Beam { mirror: Mirror, bearing: Bearing, length: Size }
@@ -14,7 +15,9 @@ pub fn Beam.dot(self, distance: Int) -> Dot { @mirror.at.toward(@bearing, distan
 // The tile that the beam hits, which is the only one that it lights.
 pub fn Beam.target(self) -> Tile { @dot(@length).tile() }
 
-pub fn Scene.is_blocked(self, tile: Tile) -> Bool { city.ground(tile) is :building(_) }
+pub fn Scene.is_blocked(self, tile: Tile) -> Bool {
+  city.ground(tile) is :building(_) or @crowd.people.has(tile)
+}
 
 pub fn Scene.beam_from(self, mirror: Mirror) -> Beam? {
   // A panel throws a beam just when it's out of the shadows and turned toward the sun.

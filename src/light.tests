@@ -1,21 +1,35 @@
 // The midday sun is at 195 degrees.
-const empty_street = Scene { sun: :midday }
+fn beam_in_street(mirror: Mirror) -> Beam? {
+  crowd = Crowd.new()
+  Scene { sun: :midday, crowd }.beam_from(mirror)
+}
 
 fn mirror_at(x: Int, y: Int, facing: Bearing) -> Mirror {
   Mirror { part: :cape, at: Tile { x, y }.center(), facing }
 }
 
 test "a beam crosses the road and the sidewalk, and stops at the wall" {
-  beam = empty_street.beam_from(mirror_at(12, 0, 187)) else panic("it's in the sun")
+  beam = beam_in_street(mirror_at(12, 0, 187)) else panic("it's in the sun")
   expect beam.bearing == 179 and beam.target() == Tile { x: 12, y: 8 }
 }
 
 test "a panel throws nothing in a tower's shadow, or with its back to the sun" {
-  expect empty_street.beam_from(mirror_at(19, 0, 187)) is none
-  expect empty_street.beam_from(mirror_at(12, 0, 15)) is none
+  expect beam_in_street(mirror_at(19, 0, 187)) is none
+  expect beam_in_street(mirror_at(12, 0, 15)) is none
 }
 
 test "a beam down an empty street ends at the edge of town" {
-  beam = empty_street.beam_from(mirror_at(0, 0, 142)) else panic("it's in the sun")
+  beam = beam_in_street(mirror_at(0, 0, 142)) else panic("it's in the sun")
   expect beam.bearing == 89 and beam.target() == Tile { x: 121, y: -2 }
+}
+
+test "a spectator stops a beam, and shields whoever is behind" {
+  crowd = Crowd.new()
+  front = crowd.people.keys().first_where(tile => {
+    tile.y == 5
+      and crowd.people.has(Tile { ..tile, y: 7 })
+      and not city.is_in_shadow(:midday, Tile { ..tile, y: 0 })
+  }) else panic("somebody stands behind somebody else")
+
+  expect beam_in_street(mirror_at(front.x, 0, 187))?.target() == front
 }

@@ -1,9 +1,11 @@
 // One visit of the parade, which goes forward a tick at a time.
 import ./city { Sun }
 import ./costume { Mirror, Pose }
+import ./crowd { Crowd, keeps_cheers }
 import ./geometry { Tile, turned }
 import ./light { Beam, Scene }
 import ./route { Heading, Lane }
+import ./spectator { Cheer }
 
 pub const tick_length = 50ms
 
@@ -14,15 +16,20 @@ const finish_line = route.last_step * progress_per_step
 
 pub type Parade {
   pub readonly sun: Sun,
+  pub readonly ticks: Size = 0,
   pub readonly progress: Int = 0,
   pub readonly lane: Lane = 0,
   pub pose: Pose,
+  pub readonly crowd: Crowd,
 }
   claim 0 <= @progress <= finish_line
 
+  // Whatever the player does, nobody cheers twice.
+  claim every method { keeps_cheers(old @crowd, @crowd) }
+
 // She starts with the cape turned to the sun.
 pub fn Parade.new(sun: Sun) -> Parade {
-  Parade { sun, pose: Pose { facing: turned(sun.bearing, 180) } }
+  Parade { sun, pose: Pose { facing: turned(sun.bearing, 180) }, crowd: Crowd.new() }
 }
 
 // The dancer's place on the route.
@@ -34,7 +41,7 @@ pub fn Parade.is_over(self) -> Bool { @progress == finish_line }
 
 pub fn Parade.mirrors(self) -> List<Mirror> { @pose.mirrors(@dancer_tile()) }
 
-fn Parade.scene(self) -> Scene { Scene { sun: @sun } }
+fn Parade.scene(self) -> Scene { Scene { sun: @sun, crowd: @crowd } }
 
 pub fn Parade.beams(self) -> List<Beam> {
   claim every beam in result {
@@ -57,6 +64,14 @@ pub fn Parade.sidestep(edit self, toward: Heading) {
 pub fn Parade.tick(edit self) {
   claim @progress == min(old @progress + full_pace, finish_line)
 
+  if @is_over() { return }
+  @ticks += 1
   @progress = min(@progress + full_pace, finish_line)
   @pose.tick()
+
+  lit = @beams().map(beam => beam.target())
+  @crowd.watch(lit, Cheer { applause: cheer_worth(lit.size), tick: @ticks })
 }
+
+// The more beams are in the air, the louder the cheer.
+pub fn cheer_worth(beams: Size) -> Size { max(beams, 1) }

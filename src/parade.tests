@@ -42,3 +42,21 @@ test "a shadow takes the beams, and an open arm can reach out of it" {
   parade.pose.is_right_open = true
   expect parade.beams().map(beam => beam.mirror.part) == [:right_arm]
 }
+
+test "a sweep across the sidewalk wins cheers, which are louder with an arm open" {
+  is_open = each(false, true)
+  var parade = parade_at(9)
+  parade.pose = Pose { ..parade.pose, spin: :counterclockwise, is_right_open: is_open }
+  for _ in 0..8 { parade.tick() }
+  cheers = parade.crowd.people.values().filter_map(person => person.cheer)
+  expect cheers.size >= 3 and cheers.all(cheer => cheer.applause == if is_open { 5 } else { 3 })
+}
+
+test "a beam that's held on someone for a whole step makes them squint" {
+  var parade = parade_at(9)
+  faces = parade.beams()
+    .filter_map(beam => parade.crowd.people.get(beam.target()).map(_ => beam.target()))
+  for _ in 0..6 { parade.tick() }
+  expect faces.size > 0 and faces.all(tile => parade.crowd.people[tile].eyes is :squinting(_))
+  expect parade.crowd.applause() == 0
+}

@@ -1,0 +1,63 @@
+// How one person on the sidewalk takes the light.
+import ./route { Block }
+
+// Light that lasts this many ticks is a glare, and anything shorter is a flash. It's less than one
+// step of the march, so a beam has to be swept.
+pub const glare_ticks = 6
+
+// A squint ends after this many ticks with no light at all.
+pub const squint_ticks = 50
+
+// `flashed` counts the ticks of light so far, and `squinting` the ticks of rest that are still
+// needed.
+pub type Eyes = watching | flashed(Size) | squinting(Size)
+
+pub data Cheer { applause: Size, tick: Size }
+
+pub type Spectator {
+  pub readonly block: Block,
+  pub readonly eyes: Eyes = :watching,
+  pub readonly cheer: Cheer? = none,
+}
+  // A cheer is never repeated, changed, or moved to another block.
+  claim every method { keeps_cheer(old self, self) }
+
+pub spec fn keeps_cheer(was: Spectator, now: Spectator) -> Bool {
+  now.block == was.block and (was.cheer is none or now.cheer == was.cheer)
+}
+
+pub fn Spectator.new(block: Block) -> Spectator {
+  claim result.cheer is none
+
+  Spectator { block }
+}
+
+pub fn Spectator.applause(self) -> Size { @cheer?.applause else 0 }
+
+// Passes one tick. `cheer` is the one to give, if a flash has just passed.
+pub fn Spectator.watch(edit self, is_lit: Bool, cheer: Cheer) {
+  // The first flash to pass gets a cheer, and nothing else does.
+  claim if old @cheer is none {
+    @cheer == if old @eyes is :flashed(_) and not is_lit { some(cheer) } else { none }
+  }
+
+  // Only light starts a flash, and no flash lasts as long as a glare.
+  claim if @eyes is :flashed(ticks) {
+    is_lit and ticks < glare_ticks and (old @eyes is :watching or old @eyes == :flashed(ticks - 1))
+  }
+
+  if @eyes is :flashed(_) and not is_lit and @cheer is none { @cheer = cheer }
+  @eyes = if is_lit { after_light(@eyes) } else { after_rest(@eyes) }
+}
+
+fn after_light(eyes: Eyes) -> Eyes {
+  match eyes {
+    :watching => :flashed(1)
+    :flashed(ticks) if ticks + 1 < glare_ticks => :flashed(ticks + 1)
+    :flashed(_) | :squinting(_) => :squinting(squint_ticks)
+  }
+}
+
+fn after_rest(eyes: Eyes) -> Eyes {
+  if eyes is :squinting(ticks) and ticks > 1 { :squinting(ticks - 1) } else { :watching }
+}
