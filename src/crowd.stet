@@ -49,6 +49,13 @@ fn standing_room(block: Block) -> List<Tile> {
 
 // Passes one tick, in which beams end on the `lit` tiles.
 pub fn Crowd.watch(edit self, lit: [Tile], cheer: Cheer) {
+  // Nobody is flashed unless a beam ends on them, and a cheer only ever follows a flash.
+  claim every tile, before in old @people {
+    @people.get(tile) is some(after)
+      and (lit.has(tile) or after.eyes is not :flashed(_))
+      and (after.cheer == before.cheer or (before.eyes is :flashed(_) and not lit.has(tile)))
+  }
+
   for tile, edit person in @people { person.watch(lit.has(tile), cheer) }
 }
 

@@ -5,7 +5,7 @@ import ./crowd { Crowd }
 import ./geometry { Bearing, Dot, Tile, reflect }
 
 // All that decides where light can go.
-pub data Scene { sun: Sun, crowd: read Crowd }
+pub data Scene { sun: Sun, crowd: read Crowd, drummers: List<Tile> }
 
 // It leaves its mirror on `bearing`, and hits something `length` dots away.
 pub data Beam { mirror: Mirror, bearing: Bearing, length: Size }
@@ -16,7 +16,7 @@ pub fn Beam.dot(self, distance: Int) -> Dot { @mirror.at.toward(@bearing, distan
 pub fn Beam.target(self) -> Tile { @dot(@length).tile() }
 
 pub fn Scene.is_blocked(self, tile: Tile) -> Bool {
-  city.ground(tile) is :building(_) or @crowd.people.has(tile)
+  city.ground(tile) is :building(_) or @crowd.people.has(tile) or @drummers.has(tile)
 }
 
 pub fn Scene.beam_from(self, mirror: Mirror) -> Beam? {

@@ -1,7 +1,7 @@
 // The midday sun is at 195 degrees.
-fn beam_in_street(mirror: Mirror) -> Beam? {
+fn beam_in_street(mirror: Mirror, drummers: List<Tile> = []) -> Beam? {
   crowd = Crowd.new()
-  Scene { sun: :midday, crowd }.beam_from(mirror)
+  Scene { sun: :midday, crowd, drummers }.beam_from(mirror)
 }
 
 fn mirror_at(x: Int, y: Int, facing: Bearing) -> Mirror {
@@ -32,4 +32,9 @@ test "a spectator stops a beam, and shields whoever is behind" {
   }) else panic("somebody stands behind somebody else")
 
   expect beam_in_street(mirror_at(front.x, 0, 187))?.target() == front
+}
+
+test "the nearer of two drummers stops a beam" {
+  (near, far) = (Tile { x: 12, y: 2 }, Tile { x: 12, y: 4 })
+  expect beam_in_street(mirror_at(12, 0, 187), [far, near])?.target() == near
 }

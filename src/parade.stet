@@ -1,4 +1,5 @@
 // One visit of the parade, which goes forward a tick at a time.
+import ./band { Band }
 import ./city { Sun }
 import ./costume { Mirror, Pose }
 import ./crowd { Crowd, keeps_cheers }
@@ -21,6 +22,7 @@ pub type Parade {
   pub readonly lane: Lane = 0,
   pub pose: Pose,
   pub readonly crowd: Crowd,
+  pub readonly band: Band,
 }
   claim 0 <= @progress <= finish_line
 
@@ -29,7 +31,12 @@ pub type Parade {
 
 // She starts with the cape turned to the sun.
 pub fn Parade.new(sun: Sun) -> Parade {
-  Parade { sun, pose: Pose { facing: turned(sun.bearing, 180) }, crowd: Crowd.new() }
+  Parade {
+    sun,
+    pose: Pose { facing: turned(sun.bearing, 180) },
+    crowd: Crowd.new(),
+    band: Band.new(),
+  }
 }
 
 // The dancer's place on the route.
@@ -41,7 +48,9 @@ pub fn Parade.is_over(self) -> Bool { @progress == finish_line }
 
 pub fn Parade.mirrors(self) -> List<Mirror> { @pose.mirrors(@dancer_tile()) }
 
-fn Parade.scene(self) -> Scene { Scene { sun: @sun, crowd: @crowd } }
+fn Parade.scene(self) -> Scene {
+  Scene { sun: @sun, crowd: @crowd, drummers: @band.tiles(@step()) }
+}
 
 pub fn Parade.beams(self) -> List<Beam> {
   claim every beam in result {
@@ -61,17 +70,32 @@ pub fn Parade.sidestep(edit self, toward: Heading) {
   @lane = Lane.of(@lane + to_the_right) else return
 }
 
+// Each dazzled drummer takes an eighth off the pace.
+pub fn Parade.pace(self) -> Int { full_pace - @band.dazzled_count() }
+
 pub fn Parade.tick(edit self) {
-  claim @progress == min(old @progress + full_pace, finish_line)
+  // The pace is steady while the drummers can see, and slower while any of them can't.
+  claim if (old @band).drummers.all(drummer => drummer.dazzled_for == 0) {
+    @progress == min(old @progress + full_pace, finish_line)
+  } else {
+    @progress < old @progress + full_pace
+  }
+
+  // However badly she dances, the march never stalls.
+  claim @is_over() or @progress > old @progress
 
   if @is_over() { return }
   @ticks += 1
-  @progress = min(@progress + full_pace, finish_line)
+  @progress = min(@progress + @pace(), finish_line)
   @pose.tick()
 
   lit = @beams().map(beam => beam.target())
-  @crowd.watch(lit, Cheer { applause: cheer_worth(lit.size), tick: @ticks })
+  @band.watch(lit, @step())
+  @crowd.watch(lit, Cheer { applause: @cheer_worth(lit.size), tick: @ticks })
 }
 
-// The more beams are in the air, the louder the cheer.
-pub fn cheer_worth(beams: Size) -> Size { max(beams, 1) }
+// The more beams are in the air, the louder the cheer, unless the band has lost the beat. Without
+// that exception, slowing the march would only give the dancer more time.
+pub fn Parade.cheer_worth(self, beams: Size) -> Size {
+  if @band.dazzled_count() > 0 { 1 } else { max(beams, 1) }
+}

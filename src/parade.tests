@@ -60,3 +60,29 @@ test "a beam that's held on someone for a whole step makes them squint" {
   expect faces.size > 0 and faces.all(tile => parade.crowd.people[tile].eyes is :squinting(_))
   expect parade.crowd.applause() == 0
 }
+
+// The middle of the cape throws its beam due west, at the band.
+fn parade_with_light_on_band() -> Parade {
+  var parade = parade_at(9)
+  parade.pose.facing = 52
+  parade.tick()
+  parade
+}
+
+test "a beam in a drummer's eyes slows the march, until the drummer recovers" {
+  var parade = parade_with_light_on_band()
+  expect parade.band.dazzled_count() > 0 and parade.pace() == 8 - parade.band.dazzled_count()
+
+  parade.pose.facing = parade.sun.bearing  // This turns the cape away from the sun.
+  (start, slow_pace) = (parade.progress, parade.pace())
+  for _ in 0..50 { parade.tick() }
+  expect parade.progress == start + 50 * slow_pace and parade.pace() == 8
+}
+
+test "a cheer is only worth one while a drummer is dazzled" {
+  var parade = parade_with_light_on_band()
+  parade.pose.spin = :counterclockwise
+  for _ in 0..40 { parade.tick() }
+  cheers = parade.crowd.people.values().filter_map(person => person.cheer)
+  expect cheers.size >= 3 and cheers.all(cheer => cheer.applause == 1)
+}

@@ -29,7 +29,7 @@ pub const last_step = Block.all.size * block_length
 pub type Lane = Int where -2 <= it <= 2
 
 // Marchers begin to wheel this many steps before a corner, and finish as many after it.
-const wheeling_steps = 3
+const wheeling_steps = 4
 
 // The route carries straight on before its start, where the band lines up, and after its end.
 pub fn block_at(step: Int) -> Block {
@@ -45,7 +45,8 @@ pub fn center_line(step: Int) -> Tile {
   }
 }
 
-// Returns where a marcher stands. A rank swings round gradually, so nobody jumps at a corner.
+// Returns where a marcher stands. Everyone keeps to their lane around a corner, by taking short
+// steps on the inside and long ones on the outside.
 pub fn place(step: Int, lane: Lane) -> Tile {
   center = center_line(step)
   (behind, ahead) = (center_line(step - wheeling_steps), center_line(step + wheeling_steps))
@@ -57,5 +58,5 @@ pub fn place(step: Int, lane: Lane) -> Tile {
 
 // A lane's offset along one axis, given how far the route runs along the other.
 fn sideways(lane: Lane, run: Int) -> Int {
-  lane.mul_div(run, 2 * wheeling_steps, :half_even) else panic("a lane's offset is small")
+  lane * run.clamp(-wheeling_steps, wheeling_steps) / wheeling_steps
 }

@@ -33,3 +33,14 @@ test "under every sun, most of the route is sunny and some is in shadow" {
 
   expect last_step / 12 <= shaded <= last_step / 3
 }
+
+test "lanes never cross, and nobody steps back, even on the inside of a corner" {
+  var lane_of = Map<Tile, Int>()
+  for step in -10..=last_step {
+    for lane in -2..=2 {
+      (tile, next, heading) = (place(step, lane), place(step + 1, lane), block_at(step).heading)
+      expect lane_of.get_or_insert(tile, lane) == lane
+      expect (next.x - tile.x) * heading.dx + (next.y - tile.y) * heading.dy >= 0
+    }
+  }
+}
