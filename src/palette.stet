@@ -7,6 +7,10 @@ pub const paper: Color = :rgb(236, 230, 218)
 pub const faint: Color = :rgb(142, 138, 160)
 pub const gold: Color = :rgb(255, 222, 89)
 pub const dancer: Color = :rgb(214, 40, 140)
+pub const delight: Color = :rgb(110, 220, 130)
+pub const pain: Color = :rgb(255, 128, 84)
+pub const uniform: Color = :rgb(44, 92, 214)
+pub const alarm: Color = :rgb(226, 32, 44)
 
 pub const sunny_road: Color = :rgb(84, 78, 76)
 pub const sunny_sidewalk: Color = :rgb(128, 114, 96)

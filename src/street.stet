@@ -6,7 +6,8 @@ import ./geometry { Dot, Tile, dots_per_tile }
 import ./light { Beam }
 import ./palette
 import ./parade { Parade }
-import ./route
+import ./route { Heading }
+import ./sprites { Sprite }
 
 // `corner` is the tile at the top left of the frame.
 data Camera { corner: Tile, sun: Sun }
@@ -18,12 +19,19 @@ pub fn draw(edit frame: Frame, parade: Parade) {
 
   beams = parade.beams()
   draw_ground(edit frame, camera)
+  draw_way_ahead(edit frame, camera, parade.step())
   draw_beams(edit frame, camera, beams)
   draw_dancer(edit frame, camera, parade, beams)
+  draw_people(edit frame, camera, parade)
+  draw_sun(edit frame, camera, middle)
 }
 
 fn Camera.put(self, edit frame: Frame, tile: Tile, text: Str, style: Style) {
   frame.put(2 * (tile.x - @corner.x), tile.y - @corner.y, text, style)
+}
+
+fn Camera.put_sprite(self, edit frame: Frame, tile: Tile, sprite: Sprite) {
+  @put(edit frame, tile, sprite.glyphs, sprite.run().style)
 }
 
 // Draws one glyph over the ground, in the half of a tile that has this dot.
@@ -63,7 +71,7 @@ fn ground_look(sun: Sun, tile: Tile) -> Look {
   } else if is_shady {
     Look { glyphs: "/ ", color: palette.shade_texture, fill }
   } else {
-    Look { glyphs: road_marking(tile), color: palette.road_paint, fill }
+    Look { glyphs: "  ", color: palette.road_paint, fill }
   }
 }
 
@@ -76,15 +84,31 @@ table pavement(ground: city.Ground, is_shady: Bool) -> Color {
   _     | true  => palette.shady_sidewalk
 }
 
-// A dashed line runs down the middle of each street, apart from the crossings.
-fn road_marking(tile: Tile) -> Str {
-  (across, down) = (city.from_street(tile.x), city.from_street(tile.y))
-  if down == 0 and across > city.road_reach and across % 3 == 1 {
-    "──"
-  } else if across == 0 and down > city.road_reach and down % 3 == 1 {
-    "▕ "
-  } else {
-    "  "
+table arrow(heading: Heading) -> Str {
+  :north => "↑"
+  :east  => "→"
+  :south => "↓"
+  :west  => "←"
+}
+
+// Arrows on the road warn of each corner.
+fn draw_way_ahead(edit frame: Frame, camera: Camera, from_step: Int) {
+  for step in from_step.round_up(4)..route.last_step by 4 {
+    glyph = arrow(route.block_at(step).heading)
+    camera.put_at_dot(
+      edit frame,
+      route.center_line(step).center(),
+      glyph,
+      palette.road_paint,
+      glow: 0,
+    )
+  }
+
+  for across in -city.road_reach..=city.road_reach {
+    finish = route.center_line(route.last_step)
+    heading = route.block_at(route.last_step).heading
+    tile = Tile { x: finish.x + across * heading.dy, y: finish.y + across * heading.dx }
+    camera.put(edit frame, tile, "▀▄", Style { color: palette.paper, background: palette.night })
   }
 }
 
@@ -125,6 +149,47 @@ fn draw_dancer(edit frame: Frame, camera: Camera, parade: Parade, beams: [Beam])
     camera.put_at_dot(edit frame, mirror.at, glyph, palette.sequins(mirror.part), glow)
   }
 
-  style = Style { color: palette.paper, background: palette.dancer, bold: true }
-  camera.put(edit frame, parade.dancer_tile(), "()", style)
+  camera.put_sprite(edit frame, parade.dancer_tile(), :dancer)
+}
+
+// How many ticks a spectator waves for after cheering.
+const waving_ticks = 30
+
+fn draw_people(edit frame: Frame, camera: Camera, parade: Parade) {
+  for tile, person in parade.crowd.people {
+    camera.put_sprite(edit frame, tile, sprites.of_spectator(person))
+    if person.cheer is some(cheer) and parade.ticks - cheer.tick < waving_ticks {
+      draw_waving(edit frame, camera, tile, parade.ticks - cheer.tick)
+    }
+  }
+
+  for drummer in parade.band.drummers {
+    step = parade.step()
+    camera.put_sprite(edit frame, drummer.tile(step), sprites.of_drummer(drummer, step))
+  }
+}
+
+fn draw_waving(edit frame: Frame, camera: Camera, tile: Tile, ticks: Int) {
+  (left, right) = if ticks / 5 % 2 == 0 { (`\`, "/") } else { ("~", "~") }
+  center = tile.center()
+  camera.put_at_dot(edit frame, center.toward(270, 3), left, palette.delight, glow: 20)
+  camera.put_at_dot(edit frame, center.toward(90, 3), right, palette.delight, glow: 20)
+}
+
+// The sun sits at the edge of the picture, in the direction that its light comes from.
+fn draw_sun(edit frame: Frame, camera: Camera, middle: Tile) {
+  var distance = 0
+  loop {
+    next = middle.center().toward(camera.sun.bearing, distance + 1).tile()
+    (column, row) = (2 * (next.x - camera.corner.x), next.y - camera.corner.y)
+    if not (0 <= column <= frame.columns - 7 and 0 <= row < frame.rows) { break }
+    distance += 1
+  }
+
+  tile = middle.center().toward(camera.sun.bearing, distance).tile()
+  camera.put(edit frame, tile, " ☼ sun ", Style {
+    color: palette.night,
+    background: palette.gold,
+    bold: true,
+  })
 }

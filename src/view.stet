@@ -1,7 +1,7 @@
 // What the screen shows, and what each key does.
 import extra/term_ui as ui
+import ./dashboard
 import ./parade { Parade, tick_length }
-import ./route
 import ./street
 
 // This runs again after every key or timer, so the state only changes inside a handler.
@@ -10,8 +10,9 @@ pub fn show(edit parade: Parade) {
   dance(edit parade)
   if is_typed('q') { ui.quit() }
 
-  ui.label(route.block_at(parade.step()).title)
+  ui.canvas(height: :fixed(1), (edit frame) => dashboard.draw_status(edit frame, parade))
   ui.canvas((edit frame) => street.draw(edit frame, parade))
+  ui.canvas(height: :fixed(1), (edit frame) => dashboard.draw_keys(edit frame, parade))
 }
 
 fn dance(edit parade: Parade) {

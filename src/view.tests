@@ -14,6 +14,9 @@ fn Game.screen(edit self) -> Text {
   @session.render((edit provider) => with ui.View = edit provider { show(edit @parade) }).text()
 }
 
+// The screen without its status row.
+fn Game.street(edit self) -> Text { @screen().lines()[1..].join("\n") }
+
 fn Game.press(edit self, keys: Str) {
   @session.send_keys(keys)
   _ = @screen()
@@ -60,13 +63,13 @@ test "a and d start a spin, and s stops it" {
 
 test "z and x each open an arm, and close it again" {
   var game = Game.new()
-  expect game.screen().count("◆") == 3
+  expect game.street().count("◆") == 3
   game.press("z")
-  expect game.screen().count("◆") == 5 and game.parade.pose.is_left_open
+  expect game.street().count("◆") == 5 and game.parade.pose.is_left_open
   game.press("x")
-  expect game.screen().count("◆") == 7
+  expect game.street().count("◆") == 7
   game.press("z")
-  expect game.screen().count("◆") == 5 and game.parade.pose.is_right_open
+  expect game.street().count("◆") == 5 and game.parade.pose.is_right_open
 }
 
 fn has_beam(screen: Str) -> Bool {
@@ -78,6 +81,33 @@ test "beams are drawn in the sun, and not in a shadow" {
   expect has_beam(game.screen())
   while game.parade.step() < 20 { game.wait(1) }
   expect not has_beam(game.screen()) and game.screen().count("◇") == 3
+  expect game.screen().contains("In shadow")
+}
+
+test "the crowd's faces show a squint and a cheer, and the score follows" {
+  var game = Game.new()
+  expect game.screen().contains("oo") and game.screen().contains("Applause 0 ")
+  game.wait(70)
+  expect game.screen().contains("><") and not game.screen().contains("^^")
+  game.press("a")
+  game.wait(15)
+  expect game.screen().contains(`\^^/`) and game.parade.crowd.applause() > 0
+  expect game.screen().contains("Applause {game.parade.crowd.applause()} ")
+}
+
+test "a dazzled drummer is shown and reported" {
+  var game = Game.new()
+  expect game.screen().count(`\/`) + game.screen().count("||") == 5
+  game.press("d")
+  while game.parade.band.dazzled_count() == 0 { game.wait(1) }
+  expect game.screen().count("@@") == 1 and game.screen().contains("1 drummer dazzled")
+}
+
+test "the sun is marked where its light comes from, and the player is told to face it" {
+  var game = Game.new()
+  expect game.row_of("☼ sun") == 22
+  game.parade.pose.facing = game.parade.sun.bearing
+  expect game.screen().contains("Spin the cape to the sun")
 }
 
 test "a screen of any size can be drawn" (columns: u8, rows: u8) {

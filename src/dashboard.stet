@@ -1,0 +1,64 @@
+// The rows above and below the street: the score, the band, and the keys.
+import extra/tui { Color, Frame, Run, Style }
+import ./city
+import ./palette
+import ./parade { Parade }
+import ./route { Block }
+
+pub fn ink(text: Str, color: Color = palette.paper) -> Run {
+  Run { text, style: Style { color, background: palette.night } }
+}
+
+pub fn clear(edit frame: Frame) {
+  for row in 0..frame.rows { frame.put_row(0, row, [ink(" ".repeat(frame.columns))]) }
+}
+
+pub fn draw_status(edit frame: Frame, parade: Parade) {
+  block = route.block_at(parade.step())
+  clear(edit frame)
+  frame.put_row(1, 0, [
+    ink("{Int(block) + 1}/{Block.all.size} ", palette.faint),
+    ink(block.title.pad_end(14)),
+    ink("Applause ", palette.faint),
+    ink("{parade.crowd.applause()}".pad_end(6), palette.gold),
+    ink("Cheer ", palette.faint),
+    ink("+{parade.cheer_worth(parade.beams().size)}   ", palette.delight),
+    advice(parade),
+  ])
+}
+
+// Says why the march is slow or the cape is dark, if it is.
+fn advice(parade: Parade) -> Run {
+  dazzled = parade.band.dazzled_count()
+  if dazzled > 0 {
+    return ink("{dazzled.with_noun("drummer", "drummers")} dazzled! Slowing", palette.pain)
+  }
+
+  beams = parade.beams().size
+  if beams > 0 {
+    return ink("{"◆".repeat(beams)} {beams.with_noun("beam", "beams")}", palette.gold)
+  }
+
+  is_shaded = parade.mirrors().all(mirror => city.is_in_shadow(parade.sun, mirror.at.tile()))
+  ink(if is_shaded { "In shadow" } else { "Spin the cape to the sun ☼" })
+}
+
+pub fn draw_keys(edit frame: Frame, parade: Parade) {
+  pose = parade.pose
+  arrows = if route.block_at(parade.step()).heading is :east | :west { "↑↓" } else { "←→" }
+  clear(edit frame)
+  frame.put_row(0, 0, [
+    key("a ↺", palette.paper, is_on: pose.spin == :counterclockwise),
+    key("s hold", palette.paper, is_on: pose.spin == :still),
+    key("d ↻", palette.paper, is_on: pose.spin == :clockwise),
+    ink("  "),
+    key("z left arm", palette.sequins(:left_arm), is_on: pose.is_left_open),
+    key("x right arm", palette.sequins(:right_arm), is_on: pose.is_right_open),
+    ink("  {arrows} sidestep"),
+    ink("   q quit", palette.faint),
+  ])
+}
+
+fn key(label: Str, color: Color, is_on: Bool) -> Run {
+  Run { text: " {label} ", style: Style { color, background: palette.night, reverse: is_on } }
+}
