@@ -5,7 +5,7 @@ import ./geometry { Tile }
 import ./route { Block }
 import ./spectator { Cheer, Spectator, keeps_cheer }
 
-const spectators_per_block = 40
+pub const spectators_per_block = 40
 
 pub type Crowd { pub readonly people: Map<Tile, Spectator> }
   claim every method { keeps_cheers(old self, self) }

@@ -9,14 +9,27 @@ pub fn ink(text: Str, color: Color = palette.paper) -> Run {
   Run { text, style: Style { color, background: palette.night } }
 }
 
+// Unlike `Frame.put_row`, this keeps the background of trailing spaces.
+pub fn write(edit frame: Frame, column: Int, row: Int, runs: [Run]) {
+  var at = column
+  for run in runs {
+    frame.put(at, row, run.text, run.style)
+    at += run.text.char_count()
+  }
+}
+
+pub fn centered(edit frame: Frame, row: Int, runs: [Run]) {
+  write(edit frame, max(frame.columns - tui.row_width(runs), 0) / 2, row, runs)
+}
+
 pub fn clear(edit frame: Frame) {
-  for row in 0..frame.rows { frame.put_row(0, row, [ink(" ".repeat(frame.columns))]) }
+  for row in 0..frame.rows { write(edit frame, 0, row, [ink(" ".repeat(frame.columns))]) }
 }
 
 pub fn draw_status(edit frame: Frame, parade: Parade) {
   block = route.block_at(parade.step())
   clear(edit frame)
-  frame.put_row(1, 0, [
+  write(edit frame, 1, 0, [
     ink("{Int(block) + 1}/{Block.all.size} ", palette.faint),
     ink(block.title.pad_end(14)),
     ink("Applause ", palette.faint),
@@ -47,7 +60,7 @@ pub fn draw_keys(edit frame: Frame, parade: Parade) {
   pose = parade.pose
   arrows = if route.block_at(parade.step()).heading is :east | :west { "↑↓" } else { "←→" }
   clear(edit frame)
-  frame.put_row(0, 0, [
+  write(edit frame, 0, 0, [
     key("a ↺", palette.paper, is_on: pose.spin == :counterclockwise),
     key("s hold", palette.paper, is_on: pose.spin == :still),
     key("d ↻", palette.paper, is_on: pose.spin == :clockwise),

@@ -46,6 +46,9 @@ pub fn Parade.dancer_tile(self) -> Tile { route.place(@step(), @lane) }
 
 pub fn Parade.is_over(self) -> Bool { @progress == finish_line }
 
+// How far behind its timetable the march has fallen.
+pub fn Parade.delay(self) -> Duration { tick_length * (@ticks - @progress / full_pace) }
+
 pub fn Parade.mirrors(self) -> List<Mirror> { @pose.mirrors(@dancer_tile()) }
 
 fn Parade.scene(self) -> Scene {

@@ -1,14 +1,19 @@
 // What the screen shows, and what each key does.
 import extra/term_ui as ui
 import ./dashboard
+import ./finale
 import ./parade { Parade, tick_length }
 import ./street
 
 // This runs again after every key or timer, so the state only changes inside a handler.
 pub fn show(edit parade: Parade) {
+  if is_typed('q') { ui.quit() }
+  if parade.is_over() {
+    return ui.canvas((edit frame) => finale.draw(edit frame, parade))
+  }
+
   if ui.every("tick", tick_length) { parade.tick() }
   dance(edit parade)
-  if is_typed('q') { ui.quit() }
 
   ui.canvas(height: :fixed(1), (edit frame) => dashboard.draw_status(edit frame, parade))
   ui.canvas((edit frame) => street.draw(edit frame, parade))

@@ -1,5 +1,8 @@
 // A Session runs the view with no terminal.
 
+import extra/tui
+import ./route
+
 const up = "\x1b[A"
 
 type Game { parade: Parade, session: ui.Session }
@@ -10,9 +13,11 @@ fn Game.new(size: (Int, Int) = (80, 24)) -> Game {
   game
 }
 
-fn Game.screen(edit self) -> Text {
-  @session.render((edit provider) => with ui.View = edit provider { show(edit @parade) }).text()
+fn Game.frame(edit self) -> tui.Frame {
+  @session.render((edit provider) => with ui.View = edit provider { show(edit @parade) })
 }
+
+fn Game.screen(edit self) -> Text { @frame().text() }
 
 // The screen without its status row.
 fn Game.street(edit self) -> Text { @screen().lines()[1..].join("\n") }
@@ -108,6 +113,45 @@ test "the sun is marked where its light comes from, and the player is told to fa
   expect game.row_of("☼ sun") == 22
   game.parade.pose.facing = game.parade.sun.bearing
   expect game.screen().contains("Spin the cape to the sun")
+}
+
+// Marches to the end without drawing each tick.
+fn Game.finish(edit self) {
+  while not @parade.is_over() { @parade.tick() }
+}
+
+test "the route ends with a map that has each block's own applause under its name" {
+  var game = Game.new()
+  game.press("d")
+  game.finish()
+  lines = game.screen().lines().map(line => line.char_list())
+  for block in route.Block.all {
+    fans = game.parade.crowd.people.values()
+      .filter(person => person.block == block and person.cheer is not none)
+    score = "{fans.sum(fan => fan.applause())} from {fans.size}/40".char_list()
+    row = game.row_of(block.title) else panic("every block is named")
+    column = game.screen().lines()[row].cut_text(block.title).0.char_count()
+    expect lines[row + 1][column..column + score.size] == score
+  }
+
+  expect game.screen().contains(" {game.parade.crowd.applause()} applause")
+  expect game.screen().contains("s late")
+}
+
+test "a parade that dazzled nobody is on time" {
+  var game = Game.new()
+  game.parade.pose.facing = game.parade.sun.bearing
+  game.finish()
+  expect game.screen().contains("0 applause · 0 of 360 cheered · right on time")
+}
+
+test "every cell has its own background, so a light terminal can show the game" {
+  var game = Game.new()
+  if each(false, true) { game.finish() }
+  for row in game.frame().runs() {
+    expect row.sum(run => run.text.char_count()) == 80
+      and row.all(run => run.style.background != :usual)
+  }
 }
 
 test "a screen of any size can be drawn" (columns: u8, rows: u8) {

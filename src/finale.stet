@@ -1,0 +1,97 @@
+// The map of applause by block that ends a parade.
+import extra/tui { Frame, Run }
+import ./crowd { spectators_per_block }
+import ./dashboard { centered, ink, write }
+import ./palette
+import ./parade { Parade }
+import ./route { Block }
+import ./tally { Tally }
+
+// A block's applause falls into one of these, from `least` up. Each has a glyph as well as a color.
+table Volume | least: Int | glyph: Str | color: tui.Color {
+  hushed     | 0          | "░"        | :rgb(112, 116, 176)
+  polite     | 40         | "▒"        | :rgb(196, 96, 190)
+  warm       | 80         | "▓"        | :rgb(255, 140, 90)
+  roaring    | 130        | "█"        | palette.gold
+}
+
+fn volume_of(applause: Int) -> Volume {
+  Volume.all.last_where(volume => applause >= volume.least) else panic("applause isn't negative")
+}
+
+// The route is three blocks wide and two tall.
+const blocks_across = 3
+const blocks_down = 2
+
+// Where the map's crossings fall on the screen.
+data Grid { left: Int, top: Int, block_columns: Int, block_rows: Int }
+
+fn Grid.crossing(self, x: Int, y: Int) -> (Int, Int) {
+  (@left + x * @block_columns, @top + y * @block_rows)
+}
+
+pub fn draw(edit frame: Frame, parade: Parade) {
+  tallies = tally.by_block(parade.crowd.people.values())
+
+  // The labels need 18 columns to the right, and the summary and the legend need 10 rows.
+  block_columns = ((frame.columns - 18) / blocks_across).clamp(4, 26)
+  block_rows = ((frame.rows - 10) / blocks_down).clamp(2, 9)
+  top = max(frame.rows - blocks_down * block_rows - 10, 0) / 2
+  left = max(frame.columns - blocks_across * block_columns - 16, 0) / 2
+  grid = Grid { left, top: top + 4, block_columns, block_rows }
+
+  dashboard.clear(edit frame)
+  draw_summary(edit frame, top + 1, parade, tallies)
+  for block in Block.all { draw_block(edit frame, grid, block, tallies[Int(block)]) }
+  draw_ends(edit frame, grid)
+  centered(edit frame, grid.crossing(0, blocks_down).1 + 4, legend())
+}
+
+fn draw_summary(edit frame: Frame, row: Int, parade: Parade, tallies: [Tally]) {
+  applause = tallies.sum(each => each.applause)
+  cheers = tallies.sum(each => each.cheers)
+  delay = parade.delay()
+  timing = if delay == 0s { "right on time" } else { "{delay.float_seconds().to_fixed(1)}s late" }
+  centered(edit frame, row, [ink("APPLAUSE BY BLOCK", palette.gold)])
+  centered(edit frame, row + 1, [
+    ink("{applause} applause", palette.gold),
+    ink(" · {cheers} of {parade.crowd.people.size} cheered · {timing}"),
+  ])
+}
+
+fn draw_block(edit frame: Frame, grid: Grid, block: Block, score: Tally) {
+  volume = volume_of(score.applause)
+  (column, row) = grid.crossing(block.x, block.y)
+  (dx, dy) = (block.heading.dx, block.heading.dy)
+  length = if dx == 0 { grid.block_rows } else { grid.block_columns }
+  for along in 0..length {
+    write(edit frame, column + along * dx, row + along * dy, [
+      ink(volume.glyph.repeat(2), volume.color),
+    ])
+  }
+
+  // A label goes to the right of a block that runs north or south, and below any other.
+  (label_column, label_row) = if dx == 0 {
+    (column + 3, row + dy * length / 2)
+  } else {
+    (min(column, column + dx * length) + 4, row + 1)
+  }
+
+  write(edit frame, label_column, label_row, [ink(block.title)])
+  write(edit frame, label_column, label_row + 1, [
+    ink("{score.applause}", volume.color),
+    ink(" from {score.cheers}/{spectators_per_block}", palette.faint),
+  ])
+}
+
+fn draw_ends(edit frame: Frame, grid: Grid) {
+  (start, finish) = (grid.crossing(0, blocks_down), grid.crossing(blocks_across, blocks_down))
+  write(edit frame, start.0, start.1 - 1, [ink("start →", palette.faint)])
+  write(edit frame, finish.0, finish.1, [ink("▀▄"), ink(" finish", palette.faint)])
+}
+
+fn legend() -> List<Run> {
+  Volume.all.map(
+    volume => ink(" {volume.glyph.repeat(2)} {volume.name} {volume.least}+ ", volume.color)
+  )
+}
