@@ -56,22 +56,30 @@ fn advice(parade: Parade) -> Run {
   ink(if is_shaded { "In shadow" } else { "Spin the cape to the sun ☼" })
 }
 
-pub fn draw_keys(edit frame: Frame, parade: Parade) {
+pub fn draw_keys(edit frame: Frame, parade: Parade, way_out: Str) {
   pose = parade.pose
   arrows = if route.block_at(parade.step()).heading is :east | :west { "↑↓" } else { "←→" }
   clear(edit frame)
   write(edit frame, 0, 0, [
-    key("a ↺", palette.paper, is_on: pose.spin == :counterclockwise),
-    key("s hold", palette.paper, is_on: pose.spin == :still),
-    key("d ↻", palette.paper, is_on: pose.spin == :clockwise),
+    choice("a ↺", palette.paper, is_on: pose.spin == :counterclockwise),
+    choice("s hold", palette.paper, is_on: pose.spin == :still),
+    choice("d ↻", palette.paper, is_on: pose.spin == :clockwise),
     ink("  "),
-    key("z left arm", palette.sequins(:left_arm), is_on: pose.is_left_open),
-    key("x right arm", palette.sequins(:right_arm), is_on: pose.is_right_open),
+    choice("z left arm", palette.sequins(:left_arm), is_on: pose.is_left_open),
+    choice("x right arm", palette.sequins(:right_arm), is_on: pose.is_right_open),
     ink("  {arrows} sidestep"),
-    ink("   q quit", palette.faint),
+    ink("  {way_out}", palette.faint),
   ])
 }
 
-fn key(label: Str, color: Color, is_on: Bool) -> Run {
+// Fills a row with keys and what each does.
+pub fn draw_menu(edit frame: Frame, heading: Str, keys: [(Str, Str)]) {
+  clear(edit frame)
+  var runs: List<Run> = [ink(heading)]
+  for (key, action) in keys { runs.extend([ink("   {key} ", palette.gold), ink(action)]) }
+  centered(edit frame, 0, runs)
+}
+
+pub fn choice(label: Str, color: Color, is_on: Bool) -> Run {
   Run { text: " {label} ", style: Style { color, background: palette.night, reverse: is_on } }
 }

@@ -6,7 +6,7 @@ import io
 import screen_io { ScreenIo }
 import terminal
 import extra/term_ui as ui
-import ./parade { Parade }
+import ./app { App }
 import ./view
 
 // Sequins Down the Avenue: sweep sunlight across a parade's crowd, and spare the band.
@@ -16,10 +16,10 @@ data Options is cli.Cli {}
 const time_to_stop = 5s
 
 // Takes over the terminal, runs the view until it ends, and then puts the terminal back.
-fn run_on_screen(edit parade: Parade) -> ui.Ending {
+fn run_on_screen(edit app: App) -> ui.Ending {
   (ending, received) = terminal.full_screen(time_to_stop, screen => with ScreenIo = screen.io() {
     ui.run(
-      edit parade,
+      edit app,
       ui.Options { uses_mouse: false },
       (edit draft, edit provider) => with ui.View = edit provider { view.show(edit draft) },
     )
@@ -32,8 +32,8 @@ fn run_on_screen(edit parade: Parade) -> ui.Ending {
 
 fn main() -> u8 {
   _ = cli.read<Options>("sequins") catch e { return cli.report(e) }
-  var parade = Parade.new(:midday)
-  ending = run_on_screen(edit parade) catch e {
+  var app = App.new()
+  ending = run_on_screen(edit app) catch e {
     return io.report(1, "sequins: can't use the terminal: {e}")
   }
 

@@ -1,23 +1,57 @@
 // What the screen shows, and what each key does.
 import extra/term_ui as ui
+import ./app { App }
 import ./dashboard
 import ./finale
 import ./parade { Parade, tick_length }
 import ./street
+import ./title
 
 // This runs again after every key or timer, so the state only changes inside a handler.
-pub fn show(edit parade: Parade) {
-  if is_typed('q') { ui.quit() }
-  if parade.is_over() {
-    return ui.canvas((edit frame) => finale.draw(edit frame, parade))
+pub fn show(edit app: App) {
+  if app.stage is :rehearsing | :marching {
+    if ui.every("tick", tick_length) { app.tick() }
+    dance(edit app.parade)
   }
 
-  if ui.every("tick", tick_length) { parade.tick() }
-  dance(edit parade)
+  if ui.is_pressed(:enter) or ui.is_pressed(:char(' ')) { app.proceed() }
+  if app.stage is :rehearsing and is_typed('t') { app.choose_next_sun() }
+  if app.stage is :paused and is_typed('r') { app.restart() }
 
-  ui.canvas(height: :fixed(1), (edit frame) => dashboard.draw_status(edit frame, parade))
-  ui.canvas((edit frame) => street.draw(edit frame, parade))
-  ui.canvas(height: :fixed(1), (edit frame) => dashboard.draw_keys(edit frame, parade))
+  // q is next to a, so during the march it only pauses.
+  if is_typed('q') {
+    if app.stage is :marching { app.proceed() } else { ui.quit() }
+  }
+
+  draw(app)
+}
+
+fn draw(app: App) {
+  parade = app.parade
+  if app.stage is :rehearsing {
+    ui.canvas(height: :fixed(title.rows), (edit frame) => title.draw(edit frame, parade.sun))
+  } else if app.stage is not :finished {
+    ui.canvas(height: :fixed(1), (edit frame) => dashboard.draw_status(edit frame, parade))
+  }
+
+  ui.canvas((edit frame) => {
+    if app.stage is :finished {
+      finale.draw(edit frame, parade)
+    } else {
+      street.draw(edit frame, parade)
+    }
+  })
+
+  ui.canvas(height: :fixed(1), (edit frame) => match app.stage {
+    :rehearsing => dashboard.draw_keys(edit frame, parade, "q quit")
+    :marching => dashboard.draw_keys(edit frame, parade, "Space pause")
+    :paused => dashboard.draw_menu(edit frame, "PAUSED", [
+      ("Space", "march on"),
+      ("r", "start over"),
+      ("q", "quit"),
+    ])
+    :finished => dashboard.draw_menu(edit frame, "", [("Enter", "march again"), ("q", "quit")])
+  })
 }
 
 fn dance(edit parade: Parade) {

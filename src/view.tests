@@ -5,16 +5,23 @@ import ./route
 
 const up = "\x1b[A"
 
-type Game { parade: Parade, session: ui.Session }
+type Game { app: App, session: ui.Session }
 
-fn Game.new(size: (Int, Int) = (80, 24)) -> Game {
-  var game = Game { parade: Parade.new(:midday), session: ui.Session.new(size) }
+fn Game.at_title(size: (Int, Int) = (80, 24)) -> Game {
+  var game = Game { app: App.new(), session: ui.Session.new(size) }
   _ = game.screen()
   game
 }
 
+// A game in which the parade has just set off.
+fn Game.new() -> Game {
+  var game = Game.at_title()
+  game.press("\r")
+  game
+}
+
 fn Game.frame(edit self) -> tui.Frame {
-  @session.render((edit provider) => with ui.View = edit provider { show(edit @parade) })
+  @session.render((edit provider) => with ui.View = edit provider { show(edit @app) })
 }
 
 fn Game.screen(edit self) -> Text { @frame().text() }
@@ -43,7 +50,7 @@ test "the parade marches by itself" {
   var game = Game.new()
   expect game.screen().contains("Station Row")
   game.wait(14)
-  expect game.parade.step() == 2
+  expect game.app.parade.step() == 2
 }
 
 test "an arrow moves the dancer across the street" {
@@ -55,26 +62,26 @@ test "an arrow moves the dancer across the street" {
 
 test "a and d start a spin, and s stops it" {
   var game = Game.new()
-  start = game.parade.pose.facing
+  start = game.app.parade.pose.facing
   game.press("d")
   game.wait(5)
-  expect game.parade.pose.facing == start + 10
+  expect game.app.parade.pose.facing == start + 10
   game.press("A")
   game.wait(2)
   game.press("s")
   game.wait(2)
-  expect game.parade.pose.facing == start + 6
+  expect game.app.parade.pose.facing == start + 6
 }
 
 test "z and x each open an arm, and close it again" {
   var game = Game.new()
   expect game.street().count("◆") == 3
   game.press("z")
-  expect game.street().count("◆") == 5 and game.parade.pose.is_left_open
+  expect game.street().count("◆") == 5 and game.app.parade.pose.is_left_open
   game.press("x")
   expect game.street().count("◆") == 7
   game.press("z")
-  expect game.street().count("◆") == 5 and game.parade.pose.is_right_open
+  expect game.street().count("◆") == 5 and game.app.parade.pose.is_right_open
 }
 
 fn has_beam(screen: Str) -> Bool {
@@ -84,7 +91,7 @@ fn has_beam(screen: Str) -> Bool {
 test "beams are drawn in the sun, and not in a shadow" {
   var game = Game.new()
   expect has_beam(game.screen())
-  while game.parade.step() < 20 { game.wait(1) }
+  while game.app.parade.step() < 20 { game.wait(1) }
   expect not has_beam(game.screen()) and game.screen().count("◇") == 3
   expect game.screen().contains("In shadow")
 }
@@ -96,28 +103,28 @@ test "the crowd's faces show a squint and a cheer, and the score follows" {
   expect game.screen().contains("><") and not game.screen().contains("^^")
   game.press("a")
   game.wait(15)
-  expect game.screen().contains(`\^^/`) and game.parade.crowd.applause() > 0
-  expect game.screen().contains("Applause {game.parade.crowd.applause()} ")
+  expect game.screen().contains(`\^^/`) and game.app.parade.crowd.applause() > 0
+  expect game.screen().contains("Applause {game.app.parade.crowd.applause()} ")
 }
 
 test "a dazzled drummer is shown and reported" {
   var game = Game.new()
   expect game.screen().count(`\/`) + game.screen().count("||") == 5
   game.press("d")
-  while game.parade.band.dazzled_count() == 0 { game.wait(1) }
+  while game.app.parade.band.dazzled_count() == 0 { game.wait(1) }
   expect game.screen().count("@@") == 1 and game.screen().contains("1 drummer dazzled")
 }
 
 test "the sun is marked where its light comes from, and the player is told to face it" {
   var game = Game.new()
   expect game.row_of("☼ sun") == 22
-  game.parade.pose.facing = game.parade.sun.bearing
+  game.app.parade.pose.facing = game.app.parade.sun.bearing
   expect game.screen().contains("Spin the cape to the sun")
 }
 
 // Marches to the end without drawing each tick.
 fn Game.finish(edit self) {
-  while not @parade.is_over() { @parade.tick() }
+  while @app.stage is :marching { @app.tick() }
 }
 
 test "the route ends with a map that has each block's own applause under its name" {
@@ -126,7 +133,7 @@ test "the route ends with a map that has each block's own applause under its nam
   game.finish()
   lines = game.screen().lines().map(line => line.char_list())
   for block in route.Block.all {
-    fans = game.parade.crowd.people.values()
+    fans = game.app.parade.crowd.people.values()
       .filter(person => person.block == block and person.cheer is not none)
     score = "{fans.sum(fan => fan.applause())} from {fans.size}/40".char_list()
     row = game.row_of(block.title) else panic("every block is named")
@@ -134,13 +141,13 @@ test "the route ends with a map that has each block's own applause under its nam
     expect lines[row + 1][column..column + score.size] == score
   }
 
-  expect game.screen().contains(" {game.parade.crowd.applause()} applause")
+  expect game.screen().contains(" {game.app.parade.crowd.applause()} applause")
   expect game.screen().contains("s late")
 }
 
 test "a parade that dazzled nobody is on time" {
   var game = Game.new()
-  game.parade.pose.facing = game.parade.sun.bearing
+  game.app.parade.pose.facing = game.app.parade.sun.bearing
   game.finish()
   expect game.screen().contains("0 applause · 0 of 360 cheered · right on time")
 }
@@ -154,6 +161,79 @@ test "every cell has its own background, so a light terminal can show the game" 
   }
 }
 
-test "a screen of any size can be drawn" (columns: u8, rows: u8) {
-  _ = Game.new((Int(columns), Int(rows)))
+test "she can rehearse at the title, where the parade waits and nobody reacts" {
+  var game = Game.at_title()
+  start = game.app.parade
+  game.press("dzx")
+  game.wait(40)
+  expect game.screen().contains("start the parade") and has_beam(game.screen())
+  expect game.app.parade.pose.facing == start.pose.facing + 80
+  expect game.app.parade.progress == 0 and game.app.parade.band == start.band
+  expect game.app.parade.crowd.people == start.crowd.people
+}
+
+test "t changes the time of day, but only before the start" {
+  var game = Game.at_title()
+  game.press("t")
+  expect game.app.parade.sun == :morning
+  game.press("tt")
+  expect game.app.parade.sun == :midday
+  game.press("\rt")
+  expect game.app.parade.sun == :midday and game.app.stage == :marching
+}
+
+test "a pause stops the march and the dance" {
+  var game = Game.new()
+  game.press("d ")
+  before = game.screen()
+  game.press("az{up}")
+  game.wait(20)
+  expect before.contains("PAUSED") and game.screen() == before
+  game.press(" ")
+  game.wait(7)
+  expect game.app.parade.ticks == 7 and game.app.parade.pose.spin == :clockwise
+}
+
+test "a slip onto q or r doesn't end the march" {
+  var game = Game.new()
+  game.wait(7)
+  game.press("rq")
+  expect game.app.stage == :paused and game.app.parade.step() == 1 and not game.session.has_quit()
+  game.press("q")
+  expect game.session.has_quit()
+}
+
+test "marching again is a new visit, under the same sun" {
+  var game = Game.at_title()
+  game.press("t\rd")
+  game.finish()
+  expect game.app.parade.crowd.applause() > 0
+  game.press("\r")
+  expect game.app.stage == :rehearsing and game.app.parade.sun == :morning
+  expect game.app.parade.crowd.people.all((_, person) => person.cheer is none)
+}
+
+test "r starts over from a pause" {
+  var game = Game.new()
+  game.wait(7)
+  game.press(" r")
+  expect game.app.stage == :rehearsing and game.app.parade.progress == 0
+}
+
+// Made once, since marching a whole route for each size would be slow.
+const finished_app = marched_to_the_end()
+
+fn marched_to_the_end() -> App {
+  var app = App.new()
+  app.proceed()
+  while app.stage is :marching { app.tick() }
+  app
+}
+
+test "every screen can be drawn at any size" (columns: u8, rows: u8) {
+  var game = Game.at_title((Int(columns), Int(rows)))
+  game.press("zx\r")
+  game.press(" ")
+  game.app = finished_app
+  _ = game.screen()
 }

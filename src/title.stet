@@ -1,0 +1,69 @@
+// The rules, which are shown above the street until the parade sets off.
+import extra/tui { Frame }
+import ./city { Sun }
+import ./dashboard { centered, choice, ink, write }
+import ./palette
+import ./sprites { Sprite }
+
+pub const rows = 10
+
+const width = 76
+
+pub fn draw(edit frame: Frame, sun: Sun) {
+  dashboard.clear(edit frame)
+  centered(edit frame, 1, [
+    ink("◆◆ ", palette.sequins(:left_arm)),
+    ink("S E Q U I N S   D O W N   T H E   A V E N U E", palette.gold),
+    ink(" ◆◆", palette.sequins(:right_arm)),
+  ])
+
+  rule(
+    edit frame,
+    3,
+    :watching,
+    :delighted,
+    "A passing flash wins one cheer each. More beams make it louder.",
+  )
+  rule(
+    edit frame,
+    4,
+    :watching,
+    :squinting,
+    "A steady glare makes them squint, so keep the light moving.",
+  )
+  rule(
+    edit frame,
+    5,
+    :sticks_up,
+    :dazzled,
+    "Dazzled drummers slow the march and muffle every cheer.",
+  )
+  write(edit frame, margin(frame), 6, [
+    Sprite.dancer.run(),
+    ink("◆◆◆", palette.gold),
+    ink("    Your cape only shines in the sun. Try the keys below, then set off."),
+  ])
+
+  suns = Sun.all.map(each => choice(each.name, palette.paper, is_on: each == sun))
+  centered(
+    edit frame,
+    8,
+    [
+      ink("Enter", palette.gold),
+      ink(" start the parade      "),
+      ink("t", palette.gold),
+      ink(" time of day "),
+    ] + suns,
+  )
+}
+
+fn margin(frame: Frame) -> Int { max(frame.columns - width, 0) / 2 }
+
+fn rule(edit frame: Frame, row: Int, before: Sprite, after: Sprite, text: Str) {
+  write(edit frame, margin(frame), row, [
+    before.run(),
+    ink(" → ", palette.faint),
+    after.run(),
+    ink("  {text}"),
+  ])
+}
