@@ -22,7 +22,11 @@ pub fn Drummer.is_dazzled(self) -> Bool { @dazzled_for > 0 }
 // Where the drummer stands when the dancer is at `step`.
 pub fn Drummer.tile(self, step: Int) -> Tile { route.place(step - @post.steps_behind, @post.lane) }
 
-pub type Band { pub readonly drummers: List<Drummer> }
+pub const full_groove = 7
+const ticks_per_groove = 30
+
+// `unsettled_for` is how many more ticks of clear sight the band needs to be back in full groove.
+pub type Band { pub readonly drummers: List<Drummer>, unsettled_for: Size = 0 }
   claim @drummers.size == 5
 
 pub fn Band.new() -> Band { Band { drummers: Post.all.map(post => Drummer { post }) } }
@@ -30,6 +34,9 @@ pub fn Band.new() -> Band { Band { drummers: Post.all.map(post => Drummer { post
 pub fn Band.tiles(self, step: Int) -> List<Tile> { @drummers.map(drummer => drummer.tile(step)) }
 
 pub fn Band.dazzled_count(self) -> Size { @drummers.count(drummer => drummer.is_dazzled()) }
+
+// It drops to 1 while any drummer is dazzled, and then climbs back.
+pub fn Band.groove(self) -> Int { full_groove - @unsettled_for.ceil_div(ticks_per_groove) }
 
 // Passes one tick, in which beams end on the `lit` tiles.
 pub fn Band.watch(edit self, lit: [Tile], step: Int) {
@@ -46,5 +53,11 @@ pub fn Band.watch(edit self, lit: [Tile], step: Int) {
     } else if drummer.is_dazzled() {
       drummer.dazzled_for -= 1
     }
+  }
+
+  if @dazzled_count() > 0 {
+    @unsettled_for = (full_groove - 1) * ticks_per_groove
+  } else if @unsettled_for > 0 {
+    @unsettled_for -= 1
   }
 }

@@ -19,3 +19,16 @@ test "one touch of light dazzles one drummer, for fifty ticks" {
   band.watch([], 10)
   expect band.dazzled_count() == 0
 }
+
+test "a dazzle drops the groove to one, and it climbs back once everyone can see" {
+  var band = Band.new(), grooves = List<Int>()
+  expect band.groove() == 7
+  band.watch([Tile { x: 4, y: 64 }], 10)
+  for _ in 0..49 { band.watch([], 10) }
+  for _ in 0..8 {
+    grooves.push(band.groove())
+    for _ in 0..30 { band.watch([], 10) }
+  }
+
+  expect grooves == [1, 2, 3, 4, 5, 6, 7, 7]
+}

@@ -1,5 +1,6 @@
 // The rows above and below the street: the score, the band, and the keys.
 import extra/tui { Color, Frame, Run, Style }
+import ./band
 import ./city
 import ./palette
 import ./parade { Parade }
@@ -28,14 +29,18 @@ pub fn clear(edit frame: Frame) {
 
 pub fn draw_status(edit frame: Frame, parade: Parade) {
   block = route.block_at(parade.step())
+  groove = parade.band.groove()
   clear(edit frame)
   write(edit frame, 1, 0, [
     ink("{Int(block) + 1}/{Block.all.size} ", palette.faint),
-    ink(block.title.pad_end(14)),
+    ink(block.title.pad_end(13)),
     ink("Applause ", palette.faint),
-    ink("{parade.crowd.applause()}".pad_end(6), palette.gold),
+    ink("{parade.crowd.applause()}".pad_end(5), palette.gold),
     ink("Cheer ", palette.faint),
-    ink("+{parade.cheer_worth(parade.beams().size)}   ", palette.delight),
+    ink("+{parade.cheer_worth(parade.beams().size)}  ", palette.delight),
+    ink("Groove ", palette.faint),
+    ink("♪".repeat(groove), palette.groove),
+    ink("·".repeat(band.full_groove - groove) + "  ", palette.faint),
     advice(parade),
   ])
 }
@@ -44,7 +49,7 @@ pub fn draw_status(edit frame: Frame, parade: Parade) {
 fn advice(parade: Parade) -> Run {
   dazzled = parade.band.dazzled_count()
   if dazzled > 0 {
-    return ink("{dazzled.with_noun("drummer", "drummers")} dazzled! Slowing", palette.pain)
+    return ink("{dazzled.with_noun("drummer", "drummers")} dazzled!", palette.pain)
   }
 
   beams = parade.beams().size
@@ -53,7 +58,7 @@ fn advice(parade: Parade) -> Run {
   }
 
   is_shaded = parade.mirrors().all(mirror => city.is_in_shadow(parade.sun, mirror.at.tile()))
-  ink(if is_shaded { "In shadow" } else { "Spin the cape to the sun ☼" })
+  ink(if is_shaded { "In shadow" } else { "Spin cape to the sun" })
 }
 
 pub fn draw_keys(edit frame: Frame, parade: Parade, way_out: Str) {

@@ -10,6 +10,7 @@ pub const dancer: Color = :rgb(214, 40, 140)
 pub const delight: Color = :rgb(110, 220, 130)
 pub const pain: Color = :rgb(255, 128, 84)
 pub const uniform: Color = :rgb(44, 92, 214)
+pub const groove: Color = :rgb(130, 170, 255)
 pub const alarm: Color = :rgb(226, 32, 44)
 
 pub const sunny_road: Color = :rgb(84, 78, 76)

@@ -97,8 +97,6 @@ pub fn Parade.tick(edit self) {
   @crowd.watch(lit, Cheer { applause: @cheer_worth(lit.size), tick: @ticks })
 }
 
-// The more beams are in the air, the louder the cheer, unless the band has lost the beat. Without
-// that exception, slowing the march would only give the dancer more time.
-pub fn Parade.cheer_worth(self, beams: Size) -> Size {
-  if @band.dazzled_count() > 0 { 1 } else { max(beams, 1) }
-}
+// The more beams are in the air, the louder the cheer, as far as the band's groove allows. Without
+// that limit, slowing the march would only give the dancer more time.
+pub fn Parade.cheer_worth(self, beams: Size) -> Size { max(min(beams, @band.groove()), 1) }

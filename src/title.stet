@@ -36,7 +36,7 @@ pub fn draw(edit frame: Frame, sun: Sun) {
     5,
     :sticks_up,
     :dazzled,
-    "Dazzled drummers slow the march and muffle every cheer.",
+    "Dazzled drummers slow the march, and a lost groove ♪ muffles cheers.",
   )
   write(edit frame, margin(frame), 6, [
     Sprite.dancer.run(),

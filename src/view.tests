@@ -112,14 +112,15 @@ test "a dazzled drummer is shown and reported" {
   expect game.screen().count(`\/`) + game.screen().count("||") == 5
   game.press("d")
   while game.app.parade.band.dazzled_count() == 0 { game.wait(1) }
-  expect game.screen().count("@@") == 1 and game.screen().contains("1 drummer dazzled")
+  expect game.screen().count("@@") == 1
+    and game.screen().contains("Cheer +1  Groove ♪······  1 drummer dazzled!")
 }
 
 test "the sun is marked where its light comes from, and the player is told to face it" {
   var game = Game.new()
   expect game.row_of("☼ sun") == 22
   game.app.parade.pose.facing = game.app.parade.sun.bearing
-  expect game.screen().contains("Spin the cape to the sun")
+  expect game.screen().contains("Spin cape to the sun")
 }
 
 // Marches to the end without drawing each tick.
