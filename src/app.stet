@@ -6,7 +6,7 @@ pub type Stage = rehearsing | marching | paused | finished
 
 pub type App { pub readonly stage: Stage = :rehearsing, pub parade: Parade }
 
-pub fn App.new(sun: Sun = :midday) -> App { App { parade: Parade.new(sun) } }
+pub fn App.new(sun: Sun) -> App { App { parade: Parade.new(sun) } }
 
 pub fn App.tick(edit self) {
   match @stage {

@@ -2,6 +2,7 @@
 import ./city { Sun }
 import ./costume { Pose, Spin }
 import ./parade { Parade }
+import ./route
 
 fn march(sun: Sun, dance: fn(edit Parade)) -> Parade {
   var parade = Parade.new(sun)
@@ -51,7 +52,15 @@ fn promise(parade: Parade, pose: Pose) -> Int {
     score += future.beams().size - 10 * future.band.dazzled_count()
   }
 
-  score + 5 * future.crowd.applause()
+  score + 5 * future.crowd.applause() - degrees_off_course(future)
+}
+
+// How far the cape is from throwing its light up the street. She looks less than a second ahead, so
+// without this she can get stuck in the gap between the band and the dark.
+fn degrees_off_course(parade: Parade) -> Int {
+  ahead = 90 * Int(route.block_at(parade.step()).heading)
+  ideal = parade.sun.bearing + ((ahead - parade.sun.bearing + 180).floor_mod(360) - 180) / 2
+  max(((parade.pose.facing - ideal).floor_mod(360) - 180).abs() - 30, 0)
 }
 
 test "standing still wins next to nothing" { expect idler(each(Sun.all)).crowd.applause() < 50 }

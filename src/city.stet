@@ -17,8 +17,8 @@ pub type Ground = road | sidewalk | lawn | building(Floors)
 // The sun stays where it is for the length of a parade. `bearing` points toward it, and
 // `shadow_per_floor` is in dots.
 pub table Sun | bearing: Bearing | shadow_per_floor: Int {
-  midday      | 195              | 5
   morning     | 115              | 6
+  midday      | 195              | 5
   evening     | 245              | 7
 }
 

@@ -3,7 +3,7 @@ import ./band { Band }
 import ./city { Sun }
 import ./costume { Mirror, Pose }
 import ./crowd { Crowd, keeps_cheers }
-import ./geometry { Tile, turned }
+import ./geometry { Bearing, Tile, turned }
 import ./light { Beam, Scene }
 import ./route { Heading, Lane }
 import ./spectator { Cheer }
@@ -29,14 +29,15 @@ pub type Parade {
   // Whatever the player does, nobody cheers twice.
   claim every method { keeps_cheers(old @crowd, @crowd) }
 
-// She starts with the cape turned to the sun.
 pub fn Parade.new(sun: Sun) -> Parade {
-  Parade {
-    sun,
-    pose: Pose { facing: turned(sun.bearing, 180) },
-    crowd: Crowd.new(),
-    band: Band.new(),
-  }
+  Parade { sun, pose: Pose { facing: opening_facing(sun) }, crowd: Crowd.new(), band: Band.new() }
+}
+
+// The middle of the cape starts by throwing its beam ahead and to the right, so that she can open
+// either arm without dazzling the band.
+fn opening_facing(sun: Sun) -> Bearing {
+  first_beam = 125
+  turned((sun.bearing + first_beam) / 2, 180)
 }
 
 // The dancer's place on the route.

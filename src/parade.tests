@@ -1,5 +1,6 @@
-fn parade_at(step: Int, sun: Sun = :midday) -> Parade {
-  Parade { ..Parade.new(sun), progress: step * progress_per_step }
+// The cape is square on to the midday sun.
+fn parade_at(step: Int) -> Parade {
+  Parade { ..Parade.new(:midday), pose: Pose { facing: 15 }, progress: step * progress_per_step }
 }
 
 test "the parade takes a step every seven ticks, and stops at the end" {
@@ -29,7 +30,7 @@ test "the dancer can't step ahead of the parade or fall behind it" {
 }
 
 test "a spin swings the beams twice as far as the dancer turns" {
-  var parade = Parade.new(:midday)
+  var parade = parade_at(0)
   expect parade.beams().map(beam => beam.bearing) == [165, 195, 225]
   parade.pose.spin = :clockwise
   for _ in 0..5 { parade.tick() }
@@ -85,4 +86,12 @@ test "a cheer is only worth one while a drummer is dazzled" {
   for _ in 0..40 { parade.tick() }
   cheers = parade.crowd.people.values().filter_map(person => person.cheer)
   expect cheers.size >= 3 and cheers.all(cheer => cheer.applause == 1)
+}
+
+test "she starts in the light, and can open both arms without dazzling anyone" {
+  var parade = Parade.new(each(Sun.all))
+  expect parade.beams().size == 3
+  parade.pose = Pose { ..parade.pose, is_left_open: true, is_right_open: true }
+  for _ in 0..40 { parade.tick() }
+  expect parade.band.groove() == 7
 }

@@ -7,8 +7,10 @@ const up = "\x1b[A"
 
 type Game { app: App, session: ui.Session }
 
+// The cape is square on to the midday sun.
 fn Game.at_title(size: (Int, Int) = (80, 24)) -> Game {
-  var game = Game { app: App.new(), session: ui.Session.new(size) }
+  var game = Game { app: App.new(:midday), session: ui.Session.new(size) }
+  game.app.parade.pose.facing = 15
   _ = game.screen()
   game
 }
@@ -176,7 +178,7 @@ test "she can rehearse at the title, where the parade waits and nobody reacts" {
 test "t changes the time of day, but only before the start" {
   var game = Game.at_title()
   game.press("t")
-  expect game.app.parade.sun == :morning
+  expect game.app.parade.sun == :evening
   game.press("tt")
   expect game.app.parade.sun == :midday
   game.press("\rt")
@@ -210,7 +212,7 @@ test "marching again is a new visit, under the same sun" {
   game.finish()
   expect game.app.parade.crowd.applause() > 0
   game.press("\r")
-  expect game.app.stage == :rehearsing and game.app.parade.sun == :morning
+  expect game.app.stage == :rehearsing and game.app.parade.sun == :evening
   expect game.app.parade.crowd.people.all((_, person) => person.cheer is none)
 }
 
@@ -225,7 +227,7 @@ test "r starts over from a pause" {
 const finished_app = marched_to_the_end()
 
 fn marched_to_the_end() -> App {
-  var app = App.new()
+  var app = App.new(:midday)
   app.proceed()
   while app.stage is :marching { app.tick() }
   app
