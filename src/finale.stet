@@ -10,13 +10,21 @@ import ./tally { Tally }
 // A block's applause falls into one of these, from `least` up. Each has a glyph as well as a color.
 table Volume | least: Int | glyph: Str | color: tui.Color {
   hushed     | 0          | "░"        | :rgb(112, 116, 176)
-  polite     | 40         | "▒"        | :rgb(196, 96, 190)
+  polite     | 35         | "▒"        | :rgb(196, 96, 190)
   warm       | 80         | "▓"        | :rgb(255, 140, 90)
-  roaring    | 130        | "█"        | palette.gold
+  roaring    | 170        | "█"        | palette.gold
 }
 
 fn volume_of(applause: Int) -> Volume {
   Volume.all.last_where(volume => applause >= volume.least) else panic("applause isn't negative")
+}
+
+// What the papers say, given the average block.
+table verdict(volume: Volume) -> Str {
+  :hushed  => "Was that the parade?"
+  :polite  => "A glimmer of promise"
+  :warm    => "The talk of the town"
+  :roaring => "The avenue has a second sun!"
 }
 
 // The route is three blocks wide and two tall.
@@ -52,7 +60,10 @@ fn draw_summary(edit frame: Frame, row: Int, parade: Parade, tallies: [Tally]) {
   cheers = tallies.sum(each => each.cheers)
   delay = parade.delay()
   timing = if delay == 0s { "right on time" } else { "{delay.float_seconds().to_fixed(1)}s late" }
-  centered(edit frame, row, [ink("APPLAUSE BY BLOCK", palette.gold)])
+  centered(edit frame, row, [
+    ink("APPLAUSE BY BLOCK", palette.gold),
+    ink(" · {verdict(volume_of(applause / tallies.size))}"),
+  ])
   centered(edit frame, row + 1, [
     ink("{applause} applause", palette.gold),
     ink(" · {cheers} of {parade.crowd.people.size} cheered · {timing}"),
@@ -64,7 +75,8 @@ fn draw_block(edit frame: Frame, grid: Grid, block: Block, score: Tally) {
   (column, row) = grid.crossing(block.x, block.y)
   (dx, dy) = (block.heading.dx, block.heading.dy)
   length = if dx == 0 { grid.block_rows } else { grid.block_columns }
-  for along in 0..length {
+  write(edit frame, column, row, [ink(block.heading.arrow)])
+  for along in (if dx == 0 { 1 } else { 2 })..length - dx.abs() {
     write(edit frame, column + along * dx, row + along * dy, [
       ink(volume.glyph.repeat(2), volume.color),
     ])
@@ -86,7 +98,7 @@ fn draw_block(edit frame: Frame, grid: Grid, block: Block, score: Tally) {
 
 fn draw_ends(edit frame: Frame, grid: Grid) {
   (start, finish) = (grid.crossing(0, blocks_down), grid.crossing(blocks_across, blocks_down))
-  write(edit frame, start.0, start.1 - 1, [ink("start →", palette.faint)])
+  write(edit frame, start.0, start.1 - 1, [ink("start", palette.faint)])
   write(edit frame, finish.0, finish.1, [ink("▀▄"), ink(" finish", palette.faint)])
 }
 

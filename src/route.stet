@@ -3,11 +3,11 @@ import ./city { block_length }
 import ./geometry { Tile }
 
 // dx and dy are the change in x and y at each step.
-pub table Heading | dx: Int | dy: Int {
-  north           | 0       | -1
-  east            | 1       | 0
-  south           | 0       | 1
-  west            | -1      | 0
+pub table Heading | dx: Int | dy: Int | arrow: Str {
+  north           | 0       | -1      | "↑"
+  east            | 1       | 0       | "→"
+  south           | 0       | 1       | "↓"
+  west            | -1      | 0       | "←"
 }
 
 // The blocks in the order that they're marched. x and y are the crossing where each begins.

@@ -6,7 +6,7 @@ import ./geometry { Dot, Tile, dots_per_tile }
 import ./light { Beam }
 import ./palette
 import ./parade { Parade }
-import ./route { Heading }
+import ./route
 import ./sprites { Sprite }
 
 // `corner` is the tile at the top left of the frame.
@@ -20,6 +20,7 @@ pub fn draw(edit frame: Frame, parade: Parade) {
   beams = parade.beams()
   draw_ground(edit frame, camera)
   draw_way_ahead(edit frame, camera, parade.step())
+  draw_finish_line(edit frame, camera)
   draw_beams(edit frame, camera, beams)
   draw_dancer(edit frame, camera, parade, beams)
   draw_people(edit frame, camera, parade)
@@ -84,17 +85,10 @@ table pavement(ground: city.Ground, is_shady: Bool) -> Color {
   _     | true  => palette.shady_sidewalk
 }
 
-table arrow(heading: Heading) -> Str {
-  :north => "↑"
-  :east  => "→"
-  :south => "↓"
-  :west  => "←"
-}
-
 // Arrows on the road warn of each corner.
 fn draw_way_ahead(edit frame: Frame, camera: Camera, from_step: Int) {
   for step in from_step.round_up(4)..route.last_step by 4 {
-    glyph = arrow(route.block_at(step).heading)
+    glyph = route.block_at(step).heading.arrow
     camera.put_at_dot(
       edit frame,
       route.center_line(step).center(),
@@ -103,10 +97,12 @@ fn draw_way_ahead(edit frame: Frame, camera: Camera, from_step: Int) {
       glow: 0,
     )
   }
+}
 
+fn draw_finish_line(edit frame: Frame, camera: Camera) {
+  finish = route.center_line(route.last_step)
+  heading = route.block_at(route.last_step).heading
   for across in -city.road_reach..=city.road_reach {
-    finish = route.center_line(route.last_step)
-    heading = route.block_at(route.last_step).heading
     tile = Tile { x: finish.x + across * heading.dy, y: finish.y + across * heading.dx }
     camera.put(edit frame, tile, "▀▄", Style { color: palette.paper, background: palette.night })
   }

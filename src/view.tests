@@ -153,6 +153,7 @@ test "a parade that dazzled nobody is on time" {
   game.app.parade.pose.facing = game.app.parade.sun.bearing
   game.finish()
   expect game.screen().contains("0 applause · 0 of 360 cheered · right on time")
+  expect game.screen().contains("Was that the parade?")
 }
 
 test "every cell has its own background, so a light terminal can show the game" {
@@ -223,20 +224,19 @@ test "r starts over from a pause" {
   expect game.app.stage == :rehearsing and game.app.parade.progress == 0
 }
 
-// Made once, since marching a whole route for each size would be slow.
-const finished_app = marched_to_the_end()
-
-fn marched_to_the_end() -> App {
-  var app = App.new(:midday)
-  app.proceed()
-  while app.stage is :marching { app.tick() }
-  app
-}
-
-test "every screen can be drawn at any size" (columns: u8, rows: u8) {
+test "the title, the street and the pause can be drawn at any size" (columns: u8, rows: u8) {
   var game = Game.at_title((Int(columns), Int(rows)))
   game.press("zx\r")
   game.press(" ")
-  game.app = finished_app
-  _ = game.screen()
+}
+
+test "the map can be drawn at any size" {
+  var game = Game.new()
+  game.finish()
+  for columns in [0, 1, 17, 40, 79, 81, 255] {
+    for rows in [0, 1, 2, 9, 15, 23, 255] {
+      game.session.resize((columns, rows))
+      expect game.frame().columns == columns
+    }
+  }
 }
