@@ -36,3 +36,11 @@ test "it says so if there's no terminal" {
   Terminal.attached = false
   expect main() == 1 and Log.lines.any(line => line.contains("can't use the terminal"))
 }
+
+test "a whole parade runs by the clock, and ends with the map" {
+  run_as_written()
+  set_time_limit(120s)
+  Stdin.after(1s, "\rzd")
+  Stdin.after(5m, "q")
+  expect main() == 0 and Stdout.out.contains("APPLAUSE")
+}

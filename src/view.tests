@@ -225,6 +225,7 @@ test "r starts over from a pause" {
 }
 
 test "the title, the street and the pause can be drawn at any size" (columns: u8, rows: u8) {
+  set_time_limit(120s)
   var game = Game.at_title((Int(columns), Int(rows)))
   game.press("zx\r")
   game.press(" ")
