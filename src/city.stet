@@ -59,6 +59,15 @@ fn hides_sun(sun: Sun, tile: Tile, distance: Int) -> Bool {
 
 // Only buildings cast shadows.
 pub fn is_in_shadow(sun: Sun, tile: Tile) -> Bool {
+  // No building is too far away to be looked at.
+  claim every distance: Size {
+    if hides_sun(sun, tile, distance) { result }
+  }
+
+  claim if result {
+    any distance in 0..=max_floors * sun.shadow_per_floor { hides_sun(sun, tile, distance) }
+  }
+
   for distance in 0..=max_floors * sun.shadow_per_floor {
     if hides_sun(sun, tile, distance) { return true }
   }

@@ -61,6 +61,13 @@ pub fn Parade.beams(self) -> List<Beam> {
     @mirrors().has(beam.mirror) and light.is_true_beam(@scene(), beam)
   }
 
+  // No panel that catches the sun goes without its beam.
+  claim every mirror in @mirrors() {
+    city.is_in_shadow(@sun, mirror.at.tile())
+      or geometry.reflect(@sun.bearing, mirror.facing) is none
+      or any beam in result { beam.mirror == mirror }
+  }
+
   scene = @scene()
   @mirrors().filter_map(mirror => scene.beam_from(mirror))
 }

@@ -46,6 +46,15 @@ pub fn Spectator.watch(edit self, is_lit: Bool, cheer: Cheer) {
     is_lit and ticks < glare_ticks and (old @eyes is :watching or old @eyes == :flashed(ticks - 1))
   }
 
+  // Light on rested eyes is a flash at first, and a squint once it has lasted as long as a glare.
+  claim if is_lit and old @eyes is :watching { @eyes == :flashed(1) }
+  claim if is_lit and old @eyes is :flashed(ticks) {
+    (@eyes is :squinting(_)) == (ticks + 1 >= glare_ticks) and @eyes is not :watching
+  }
+
+  // Nobody stops squinting with light still in their eyes.
+  claim if is_lit and old @eyes is :squinting(_) { @eyes is :squinting(_) }
+
   if @eyes is :flashed(_) and not is_lit and @cheer is none { @cheer = cheer }
   @eyes = if is_lit { after_light(@eyes) } else { after_rest(@eyes) }
 }
