@@ -14,18 +14,18 @@ pub const groove: Color = :rgb(130, 170, 255)
 pub const alarm: Color = :rgb(226, 32, 44)
 
 pub const sunny_road: Color = :rgb(84, 78, 76)
-pub const sunny_sidewalk: Color = :rgb(128, 114, 96)
+pub const sunny_sidewalk: Color = :rgb(130, 123, 110)
 pub const sunny_lawn: Color = :rgb(72, 116, 62)
-pub const shady_road: Color = :rgb(36, 38, 58)
-pub const shady_sidewalk: Color = :rgb(58, 58, 82)
+pub const shady_road: Color = :rgb(28, 30, 48)
+pub const shady_sidewalk: Color = :rgb(48, 48, 70)
 pub const shady_lawn: Color = :rgb(34, 66, 58)
-pub const road_paint: Color = :rgb(140, 134, 126)
-pub const shade_texture: Color = :rgb(76, 78, 108)
+pub const road_paint: Color = :rgb(168, 162, 150)
+pub const shade_texture: Color = :rgb(84, 86, 112)
 pub const leaves: Color = :rgb(116, 164, 88)
 
 // A taller building has a paler roof.
 pub fn roof(floors: Int) -> Color {
-  :rgb(u8(88 + 9 * floors), u8(44 + 6 * floors), u8(42 + 4 * floors))
+  :rgb(u8(104 + 9 * floors), u8(26 + 6 * floors), u8(20 + 3 * floors))
 }
 
 pub fn roof_tiles(floors: Int) -> Color { roof(floors - 3) }
