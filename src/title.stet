@@ -9,6 +9,13 @@ pub const rows = 10
 
 const width = 76
 
+// How someone looks before and after the light reaches them, and why.
+const rules: List<(Sprite, Sprite, Str)> = [
+  (:watching, :delighted, "A passing flash wins one cheer each. More beams make it louder."),
+  (:watching, :squinting, "A steady glare makes them squint, so keep the light moving."),
+  (:sticks_up, :dazzled, "Dazzled drummers slow the march, and a lost groove ♪ muffles cheers."),
+]
+
 pub fn draw(edit frame: Frame, sun: Sun) {
   dashboard.clear(edit frame)
   centered(edit frame, 1, [
@@ -17,28 +24,17 @@ pub fn draw(edit frame: Frame, sun: Sun) {
     ink(" ◆◆", palette.sequins(:right_arm)),
   ])
 
-  rule(
-    edit frame,
-    3,
-    :watching,
-    :delighted,
-    "A passing flash wins one cheer each. More beams make it louder.",
-  )
-  rule(
-    edit frame,
-    4,
-    :watching,
-    :squinting,
-    "A steady glare makes them squint, so keep the light moving.",
-  )
-  rule(
-    edit frame,
-    5,
-    :sticks_up,
-    :dazzled,
-    "Dazzled drummers slow the march, and a lost groove ♪ muffles cheers.",
-  )
-  write(edit frame, margin(frame), 6, [
+  margin = max(frame.columns - width, 0) / 2
+  for index, (before, after, text) in rules {
+    write(edit frame, margin, 3 + index, [
+      before.run(),
+      ink(" → ", palette.faint),
+      after.run(),
+      ink("  {text}"),
+    ])
+  }
+
+  write(edit frame, margin, 3 + rules.size, [
     Sprite.dancer.run(),
     ink("◆◆◆", palette.gold),
     ink("    Your cape only shines in the sun. Try the keys below, then set off."),
@@ -55,15 +51,4 @@ pub fn draw(edit frame: Frame, sun: Sun) {
       ink(" time of day "),
     ] + suns,
   )
-}
-
-fn margin(frame: Frame) -> Int { max(frame.columns - width, 0) / 2 }
-
-fn rule(edit frame: Frame, row: Int, before: Sprite, after: Sprite, text: Str) {
-  write(edit frame, margin(frame), row, [
-    before.run(),
-    ink(" → ", palette.faint),
-    after.run(),
-    ink("  {text}"),
-  ])
 }
