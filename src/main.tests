@@ -40,6 +40,7 @@ test "it says so if there's no terminal" {
 test "a whole parade runs by the clock, and ends with the map" {
   run_as_written()
   set_time_limit(120s)
+  Terminal.after(0s, 50, 6)  // There are thousands of frames, so they had better be small.
   Stdin.after(1s, "\rzd")
   Stdin.after(5m, "q")
   expect main() == 0 and Stdout.out.contains("APPLAUSE")
