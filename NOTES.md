@@ -12,3 +12,19 @@
 5. A passing flash gets a cheer. A steady glare gets a squint, and never a cheer.
 6. The march keeps a steady pace unless a drummer is dazzled, and it always reaches the end.
 7. The map at the end counts every cheer once, in the block where it was given.
+
+## Other rules
+- Light that stays on a face for 0.3 s is a glare. A step of the march takes 0.35 s, so a beam has to
+  be swept to win a cheer.
+- The cheer comes when the flash has passed, and its worth is reckoned at that moment.
+- A squint ends after 2.5 s with no light. Nobody cheers during one, but they can afterward.
+- A beam never fades, so it can win a cheer from another block, which counts for that block.
+- The whole band is five drummers. Each stays dazzled for 2.5 s after the last touch of light, and
+  takes an eighth off the pace meanwhile.
+- Once every drummer can see, the groove climbs by one each 1.5 s.
+- Only buildings cast shadows. A person stops a beam, but doesn't shade a panel, and the costume
+  doesn't block its own beams.
+- The dancer has five lanes. She doesn't turn with the street at a corner.
+- The sun doesn't move during a parade. The city and the crowd are the same every time.
+- Before the start she can rehearse, and nobody reacts.
+- Nothing is saved. A terminal that's smaller than 80 by 24 crops the picture.
