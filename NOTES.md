@@ -6,7 +6,8 @@
 
 ## What must always hold
 1. Every beam leaves its panel as it would a mirror, given where the sun is.
-2. A beam stops at the first thing it hits, and nobody behind that is lit.
+2. A beam stops at the first thing it hits, and nobody behind that is lit. There's no gap between two
+   things that stand corner to corner.
 3. A panel in shadow throws no light.
 4. Nobody cheers twice in one parade.
 5. A passing flash gets a cheer. A steady glare gets a squint, and never a cheer.
@@ -19,6 +20,8 @@
 - The cheer comes when the flash has passed, and its worth is reckoned at that moment.
 - A squint ends after 2.5 s with no light. Nobody cheers during one, but they can afterward.
 - A beam never fades, so it can win a cheer from another block, which counts for that block.
+- A beam that's caught between two things at their corners lights only the one that its exact line
+  meets first. One that grazes a lone corner, by less than a quarter of a tile, may go on.
 - The whole band is five drummers. Each stays dazzled for 2.5 s after the last touch of light, and
   takes an eighth off the pace meanwhile.
 - Once every drummer can see, the groove climbs by one each 1.5 s.

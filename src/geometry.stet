@@ -31,6 +31,18 @@ pub fn Dot.toward(self, bearing: Bearing, distance: Int) -> Dot {
   }
 }
 
+// A line from this dot steps diagonally from `last` to `next`. Returns the dot beside that step
+// whose corner the exact line cuts. At a dead heat, it's the one to the east or west of `last`.
+pub fn Dot.corner_cut(self, bearing: Bearing, last: Dot, next: Dot) -> Dot {
+  // How far it is to the edges between the two, in half dots.
+  (across, down) = ((last.x + next.x - 2 * @x).abs(), (last.y + next.y - 2 * @y).abs())
+  if across * sines[turned(bearing, 90)].abs() <= down * sines[bearing].abs() {
+    Dot { x: next.x, y: last.y }
+  } else {
+    Dot { x: last.x, y: next.y }
+  }
+}
+
 // The sine of each bearing, times `sine_scale`. Whole numbers keep a beam's path exact.
 const sine_scale = 65_536
 

@@ -27,6 +27,26 @@ test "a line of dots is straight, and has no gap for a beam to jump" {
   }
 }
 
+test "a diagonal step cuts the corner that the exact line does" {
+  for bearing in 0..360 {
+    (east, north) = vector(bearing)
+    for distance in 1..=200 {
+      (last, next) = (origin.toward(bearing, distance - 1), origin.toward(bearing, distance))
+      if last.x == next.x or last.y == next.y { continue }
+
+      // How far along the line it leaves the last dot's column, and its row.
+      (to_column, to_row) = (F64(last.x + next.x) / 2.0 / east, F64(last.y + next.y) / -2.0 / north)
+      (sideways, upright) = (Dot { ..last, x: next.x }, Dot { ..last, y: next.y })
+      cut = origin.corner_cut(bearing, last, next)
+      if bearing % 90 == 45 {
+        expect cut == sideways
+      } else if (to_column - to_row).abs() > 0.01 {  // The sines are rounded.
+        expect cut == if to_column < to_row { sideways } else { upright }
+      }
+    }
+  }
+}
+
 test "a mirror that faces the sun throws it back, and one that's edge-on throws nothing" {
   expect reflect(200, 200) == 200
   expect reflect(90, 45) == 0

@@ -38,3 +38,19 @@ test "the nearer of two drummers stops a beam" {
   (near, far) = (Tile { x: 12, y: 2 }, Tile { x: 12, y: 4 })
   expect beam_in_street(mirror_at(12, 0, 187), [far, near])?.target() == near
 }
+
+// A beam on bearing 135 goes diagonally from (12, 0) to (13, 1), and on to (14, 2).
+fn target_past(drummers: List<Tile>) -> Tile? {
+  beam_in_street(mirror_at(12, 0, 165), drummers)?.target()
+}
+
+test "two who stand corner to corner stop a beam, and shield whoever is behind" {
+  (east, south, behind) = (Tile { x: 13, y: 0 }, Tile { x: 12, y: 1 }, Tile { x: 13, y: 1 })
+  expect target_past([east, south]) == east
+  expect target_past([behind, south, east]) == east
+}
+
+test "a beam that only touches one person's corner goes on" {
+  (beside, behind) = (each(Tile { x: 13, y: 0 }, Tile { x: 12, y: 1 }), Tile { x: 14, y: 2 })
+  expect target_past([beside, behind]) == behind
+}

@@ -1,5 +1,7 @@
+type Step = Int where 0 <= it <= route.last_step
+
 // The cape is square on to the midday sun.
-fn parade_at(step: Int) -> Parade {
+fn parade_at(step: Step) -> Parade {
   Parade { ..Parade.new(:midday), pose: Pose { facing: 15 }, progress: step * progress_per_step }
 }
 
@@ -42,6 +44,16 @@ test "a shadow takes the beams, and an open arm can reach out of it" {
   expect parade.beams().is_empty()
   parade.pose.is_right_open = true
   expect parade.beams().map(beam => beam.mirror.part) == [:right_arm]
+}
+
+test "a beam doesn't slip between two spectators who stand corner to corner" {
+  var parade = Parade { ..parade_at(12), lane: 1, pose: Pose { facing: 330 } }
+  (pair, behind) = ([Tile { x: 43, y: 57 }, Tile { x: 44, y: 58 }], Tile { x: 45, y: 57 })
+  expect parade.beams().first_where(beam => beam.bearing == 75)?.target() == pair[0]
+
+  parade.tick()
+  expect pair.map(tile => parade.crowd.people[tile].eyes) == [:flashed(1), :watching]
+  expect parade.crowd.people[behind].eyes == :watching
 }
 
 test "a sweep across the sidewalk wins cheers, which are louder with an arm open" {

@@ -134,7 +134,7 @@ fn draw_beams(edit frame: Frame, camera: Camera, beams: [Beam]) {
   // People are drawn later, so this spot of light only stays on a wall.
   for beam in beams {
     color = palette.sequins(beam.mirror.part)
-    camera.put_at_dot(edit frame, beam.dot(beam.length), "✶", color, glow: 35)
+    camera.put_at_dot(edit frame, beam.end, "✶", color, glow: 35)
   }
 }
 
