@@ -16,7 +16,7 @@ pub fn Beam.dot(self, distance: Int) -> Dot { @mirror.at.toward(@bearing, distan
 // The tile that the beam hits, which is the only one that it lights.
 pub fn Beam.target(self) -> Tile { @end.tile() }
 
-pub fn Scene.is_blocked(self, tile: Tile) -> Bool {
+fn Scene.is_blocked(self, tile: Tile) -> Bool {
   city.ground(tile) is :building(_) or @crowd.people.has(tile) or @drummers.has(tile)
 }
 
@@ -42,7 +42,7 @@ pub fn Scene.beam_from(self, mirror: Mirror) -> Beam? {
   var length: Size = 0, last = mirror.at
   loop {
     invariant last == mirror.at.toward(bearing, max(length - 1, 0))
-    invariant every distance in 0..length { is_open(self, mirror.at, bearing, distance) }
+    invariant every distance in 0..length { gets_to(self, mirror.at, bearing, distance) }
 
     next = mirror.at.toward(bearing, length)
     if @is_pinched(last.tile(), next.tile()) {
@@ -55,11 +55,43 @@ pub fn Scene.beam_from(self, mirror: Mirror) -> Beam? {
   }
 }
 
-// Light can go on to the dot that's this far along a line.
-spec fn is_open(scene: Scene, start: Dot, bearing: Bearing, distance: Size) -> Bool {
-  from = start.toward(bearing, max(distance - 1, 0)).tile()
-  to = start.toward(bearing, distance).tile()
-  not scene.is_blocked(to) and not scene.is_pinched(from, to)
+// The specs below don't call `is_blocked` or `is_pinched`, so that a slip in those fails the proof.
+
+// A building stops light, and so does anyone at all, whatever they've seen or done.
+spec fn is_solid(scene: Scene, tile: Tile) -> Bool {
+  city.ground(tile) is :building(_)
+    or scene.crowd.people.get(tile) is not none
+    or any drummer in scene.drummers { drummer == tile }
+}
+
+// Whether there's a way from one tile to the next that only crosses edges, and not a corner.
+spec fn has_way_round(scene: Scene, from: Tile, to: Tile) -> Bool {
+  from.x == to.x
+    or from.y == to.y
+    or not is_solid(scene, Tile { ..from, x: to.x })
+    or not is_solid(scene, Tile { ..from, y: to.y })
+}
+
+// The tiles that a line goes from and to, in the step that takes it this far.
+spec fn stride(start: Dot, bearing: Bearing, distance: Size) -> (Tile, Tile) {
+  (start.toward(bearing, max(distance - 1, 0)).tile(), start.toward(bearing, distance).tile())
+}
+
+spec fn gets_to(scene: Scene, start: Dot, bearing: Bearing, distance: Size) -> Bool {
+  (from, to) = stride(start, bearing, distance)
+  has_way_round(scene, from, to) and not is_solid(scene, to)
+}
+
+// The beam lights what's in the way of its last step, and nothing that's behind or beside that.
+spec fn lights_obstacle(scene: Scene, beam: Beam) -> Bool {
+  (from, to) = stride(beam.mirror.at, beam.bearing, beam.length)
+  target = beam.end.tile()
+  is_solid(scene, target)
+    and if has_way_round(scene, from, to) {
+      target == to
+    } else {
+      target == Tile { ..from, x: to.x } or target == Tile { ..from, y: to.y }
+    }
 }
 
 // The beam comes from a sunlit panel, follows from the sun and that panel's angle, and stops at the
@@ -67,7 +99,6 @@ spec fn is_open(scene: Scene, start: Dot, bearing: Bearing, distance: Size) -> B
 pub spec fn is_true_beam(scene: Scene, beam: Beam) -> Bool {
   not city.is_in_shadow(scene.sun, beam.mirror.at.tile())
     and reflect(scene.sun.bearing, beam.mirror.facing) == some(beam.bearing)
-    and scene.is_blocked(beam.target())
-    and not is_open(scene, beam.mirror.at, beam.bearing, beam.length)
-    and every distance in 0..beam.length { is_open(scene, beam.mirror.at, beam.bearing, distance) }
+    and lights_obstacle(scene, beam)
+    and every distance in 0..beam.length { gets_to(scene, beam.mirror.at, beam.bearing, distance) }
 }

@@ -1,3 +1,5 @@
+import ./spectator { Cheer }
+
 // The midday sun is at 195 degrees.
 fn beam_in_street(mirror: Mirror, drummers: List<Tile> = []) -> Beam? {
   crowd = Crowd.new()
@@ -23,15 +25,22 @@ test "a beam down an empty street ends at the edge of town" {
   expect beam.bearing == 89 and beam.target() == Tile { x: 121, y: -2 }
 }
 
-test "a spectator stops a beam, and shields whoever is behind" {
-  crowd = Crowd.new()
+test "a spectator stops a beam and shields whoever is behind, even in a cheer or a squint" {
+  var crowd = Crowd.new()
   front = crowd.people.keys().first_where(tile => {
     tile.y == 5
       and crowd.people.has(Tile { ..tile, y: 7 })
       and not city.is_in_shadow(:midday, Tile { ..tile, y: 0 })
   }) else panic("somebody stands behind somebody else")
 
-  expect beam_in_street(mirror_at(front.x, 0, 187))?.target() == front
+  // A flash, a cheer, and then a glare.
+  for tick, is_lit in [true, false, true, true, true, true, true, true, false] {
+    beam = Scene { sun: :midday, crowd, drummers: [] }.beam_from(mirror_at(front.x, 0, 187))
+    expect beam?.target() == front
+    crowd.watch(if is_lit { [front] } else { [] }, Cheer { applause: 1, tick })
+  }
+
+  expect crowd.people[front].cheer is not none and crowd.people[front].eyes is :squinting(_)
 }
 
 test "the nearer of two drummers stops a beam" {

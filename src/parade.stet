@@ -53,6 +53,10 @@ pub fn Parade.delay(self) -> Duration { tick_length * (@ticks - @progress / full
 pub fn Parade.mirrors(self) -> List<Mirror> { @pose.mirrors(@dancer_tile()) }
 
 fn Parade.scene(self) -> Scene {
+  // The light meets the whole crowd and the whole band, where they are now.
+  claim result.sun == @sun and identical(result.crowd, @crowd)
+  claim result.drummers == @band.drummers.map(drummer => drummer.tile(@step()))
+
   Scene { sun: @sun, crowd: @crowd, drummers: @band.tiles(@step()) }
 }
 
