@@ -31,6 +31,29 @@ pub fn Dot.toward(self, bearing: Bearing, distance: Int) -> Dot {
   }
 }
 
+// A line of dots begins at its start, has no gap for a beam to jump, and keeps moving away.
+pub proof fn line_is_unbroken(start: Dot, bearing: Bearing, distance: Size) {
+  claim start.toward(bearing, 0) == start
+  claim dots_apart(start.toward(bearing, distance), start.toward(bearing, max(distance - 1, 0)))
+    <= 1
+  claim 2 * dots_apart(start, start.toward(bearing, distance)) >= distance - 1
+
+  prove 2 * max(sines[bearing].abs(), sines[turned(bearing, 90)].abs()) >= sine_scale by {
+    cases bearing
+  }
+
+  scaled_by_half(distance, sines[bearing])
+  scaled_by_half(distance, sines[turned(bearing, 90)])
+}
+
+proof fn scaled_by_half(distance: Size, sine: Int) {
+  claim if 2 * sine >= sine_scale { 2 * distance * sine >= distance * sine_scale }
+  claim if 2 * sine <= -sine_scale { 2 * distance * sine <= -distance * sine_scale }
+}
+
+// A diagonal step counts as one.
+pub spec fn dots_apart(a: Dot, b: Dot) -> Int { max((a.x - b.x).abs(), (a.y - b.y).abs()) }
+
 // A line from this dot steps diagonally from `last` to `next`. Returns the dot beside that step
 // whose corner the exact line cuts. At a dead heat, it's the one to the east or west of `last`.
 pub fn Dot.corner_cut(self, bearing: Bearing, last: Dot, next: Dot) -> Dot {

@@ -36,6 +36,9 @@ pub fn Scene.beam_from(self, mirror: Mirror) -> Beam? {
 
   claim if result is some(beam) { beam.mirror == mirror and is_true_beam(self, beam) }
 
+  // Every beam hits something, so the game can't hang on one.
+  claim terminates
+
   if city.is_in_shadow(@sun, mirror.at.tile()) { return none }
   bearing = try reflect(@sun.bearing, mirror.facing)
 
@@ -43,8 +46,10 @@ pub fn Scene.beam_from(self, mirror: Mirror) -> Beam? {
   loop {
     invariant last == mirror.at.toward(bearing, max(length - 1, 0))
     invariant every distance in 0..length { gets_to(self, mirror.at, bearing, distance) }
+    decreases 2 * (mirror.at.x.abs() + mirror.at.y.abs()) + 1000 - length
 
     next = mirror.at.toward(bearing, length)
+    proof geometry.line_is_unbroken(mirror.at, bearing, length)
     if @is_pinched(last.tile(), next.tile()) {
       return Beam { mirror, bearing, length, end: mirror.at.corner_cut(bearing, last, next) }
     }
