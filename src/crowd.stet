@@ -3,7 +3,7 @@ import random
 import ./city { block_length, road_reach, sidewalk_reach }
 import ./geometry { Tile }
 import ./route { Block }
-import ./spectator { Cheer, Spectator, keeps_cheer }
+import ./spectator { Cheer, Spectator, keeps_cheer, reacts }
 
 pub const spectators_per_block = 40
 
@@ -49,6 +49,11 @@ fn standing_room(block: Block) -> List<Tile> {
 
 // Passes one tick, in which beams end on the `lit` tiles.
 pub fn Crowd.watch(edit self, lit: [Tile], cheer: Cheer) {
+  // Everyone reacts to the light on their own face.
+  claim every tile, before in old @people {
+    @people.get(tile) is some(after) and reacts(before, after, lit.has(tile), cheer)
+  }
+
   // Nobody is flashed unless a beam ends on them, and a cheer only ever follows a flash.
   claim every tile, before in old @people {
     @people.get(tile) is some(after)

@@ -6,7 +6,7 @@ import ./crowd { Crowd, keeps_cheers }
 import ./geometry { Bearing, Tile, turned }
 import ./light { Beam, Scene }
 import ./route { Heading, Lane }
-import ./spectator { Cheer }
+import ./spectator { Cheer, reacts }
 
 pub const tick_length = 50ms
 
@@ -99,6 +99,29 @@ pub fn Parade.tick(edit self) {
   // However badly she dances, the march never stalls.
   claim @is_over() or @progress > old @progress
 
+  claim terminates
+
+  // Each spectator reacts to whether a beam ends on them.
+  claim if not (old self).is_over() {
+    beams = beams_in_tick(old self, self)
+    cheer = Cheer { applause: @cheer_worth(beams.size), tick: @ticks }
+    every tile, was in (old @crowd).people {
+      @crowd.people.get(tile) is some(now) and reacts(was, now, lands_on(beams, tile), cheer)
+    }
+  }
+
+  // So does each drummer.
+  claim if not (old self).is_over() {
+    every index, was in (old @band).drummers {
+      is_lit = lands_on(beams_in_tick(old self, self), was.tile(@step()))
+      @band.drummers[index].dazzled_for
+        == if is_lit { band.dazzle_ticks } else { max(was.dazzled_for - 1, 0) }
+    }
+  }
+
+  // After the finish, nothing changes what the map shows.
+  claim if (old self).is_over() { identical(self, old self) }
+
   if @is_over() { return }
   @ticks += 1
   @progress = min(@progress + @pace(), finish_line)
@@ -107,6 +130,15 @@ pub fn Parade.tick(edit self) {
   lit = @beams().map(beam => beam.target())
   @band.watch(lit, @step())
   @crowd.watch(lit, Cheer { applause: @cheer_worth(lit.size), tick: @ticks })
+}
+
+// A tick's light is traced once everyone has moved, and before anyone has reacted to it.
+spec fn beams_in_tick(before: Parade, after: Parade) -> [Beam] {
+  Parade { ..after, crowd: before.crowd, band: before.band }.beams()
+}
+
+spec fn lands_on(beams: [Beam], tile: Tile) -> Bool {
+  any beam in beams { beam.end.tile() == tile }
 }
 
 // The more beams are in the air, the louder the cheer, as far as the band's groove allows. Without

@@ -26,6 +26,20 @@ pub spec fn keeps_cheer(was: Spectator, now: Spectator) -> Bool {
   now.block == was.block and (was.cheer is none or now.cheer == was.cheer)
 }
 
+// All that one tick does to one person. The crowd and the parade claim it of everyone.
+pub spec fn reacts(was: Spectator, now: Spectator, is_lit: Bool, cheer: Cheer) -> Bool {
+  is_won_over = was.cheer is none and was.eyes is :flashed(_) and not is_lit
+  eyes_follow = match (was.eyes, is_lit) {
+    (:watching, true) => now.eyes == :flashed(1)
+    (:flashed(lit), true) if lit + 1 < glare_ticks => now.eyes is :flashed(next) and next == lit + 1
+    (_, true) => now.eyes == :squinting(squint_ticks)
+    (:squinting(rest), false) if rest > 1 => now.eyes is :squinting(next) and next == rest - 1
+    (_, false) => now.eyes == :watching
+  }
+
+  eyes_follow and now.cheer == if is_won_over { some(cheer) } else { was.cheer }
+}
+
 pub fn Spectator.new(block: Block) -> Spectator {
   claim result.cheer is none
 
@@ -36,6 +50,8 @@ pub fn Spectator.applause(self) -> Size { @cheer?.applause else 0 }
 
 // Passes one tick. `cheer` is the one to give, if a flash has just passed.
 pub fn Spectator.watch(edit self, is_lit: Bool, cheer: Cheer) {
+  claim reacts(old self, self, is_lit, cheer)
+
   // The first flash to pass gets a cheer, and nothing else does.
   claim if old @cheer is none {
     @cheer == if old @eyes is :flashed(_) and not is_lit { some(cheer) } else { none }
