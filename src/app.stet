@@ -1,5 +1,6 @@
 // Which screen the player is on, and the parade behind it.
 import ./city { Sun }
+import ./crowd { keeps_cheers }
 import ./parade { Parade }
 
 pub type Stage = rehearsing | marching | paused | finished
@@ -9,6 +10,21 @@ pub type App { pub readonly stage: Stage = :rehearsing, pub parade: Parade }
 pub fn App.new(sun: Sun) -> App { App { parade: Parade.new(sun) } }
 
 pub fn App.tick(edit self) {
+  claim keeps_cheers((old @parade).crowd, @parade.crowd)
+
+  // A march goes forward until it's over, and the map comes just then. Nothing else moves it.
+  claim if old @stage is :marching {
+    if @parade.is_over() {
+      @stage is :finished
+    } else {
+      @stage is :marching and @parade.progress > (old @parade).progress
+    }
+  } else {
+    @stage == old @stage
+      and @parade.progress == (old @parade).progress
+      and identical(@parade.crowd, (old @parade).crowd)
+  }
+
   match @stage {
     // She can try her moves before the start, and nobody is watching yet.
     :rehearsing => @parade.pose.tick()
@@ -22,6 +38,9 @@ pub fn App.tick(edit self) {
 
 // Goes on to whatever comes next. After the map, that's a new visit with a fresh crowd.
 pub fn App.proceed(edit self) {
+  // Pausing and carrying on can't give anyone a second cheer.
+  claim old @stage is :finished or identical(@parade, old @parade)
+
   match @stage {
     :rehearsing | :paused => @stage = :marching
     :marching => @stage = :paused

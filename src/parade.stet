@@ -78,7 +78,14 @@ pub fn Parade.beams(self) -> List<Beam> {
 
 // Steps across the street. Nothing happens at the outside lane, or if `toward` is along the street.
 pub fn Parade.sidestep(edit self, toward: Heading) {
-  claim @progress == old @progress
+  claim identical(self, Parade { ..old self, lane: @lane })
+
+  // Headings are listed clockwise, so the next one is to the marchers' right.
+  claim match (Int(toward) - Int(route.block_at(@step()).heading)).floor_mod(4) {
+    1 => @lane == min(old @lane + 1, 2)
+    3 => @lane == max(old @lane - 1, -2)
+    else => @lane == old @lane
+  }
 
   ahead = route.block_at(@step()).heading
   to_the_right = ahead.dx * toward.dy - ahead.dy * toward.dx

@@ -25,6 +25,22 @@ test "a sidestep goes the way that it points, as far as the outside lane" {
   expect parade.dancer_tile() == Tile { x: 63, y: 54 }
 }
 
+test "a sidestep never goes against its arrow, even in a corner" {
+  var parade = parade_at(0)
+  for step in 0..=route.last_step {
+    for lane in -2..=2 {
+      for toward in Heading.all {
+        parade = Parade { ..parade, progress: step * progress_per_step, lane }
+        from = parade.dancer_tile()
+        parade.sidestep(toward)
+        to = parade.dancer_tile()
+        expect (to.x - from.x) * toward.dx + (to.y - from.y) * toward.dy
+          == if parade.lane == lane { 0 } else { 1 }
+      }
+    }
+  }
+}
+
 test "the dancer can't step ahead of the parade or fall behind it" {
   var parade = parade_at(10)
   parade.sidestep(each(Heading.east, Heading.west))

@@ -4,6 +4,9 @@ import extra/tui
 import ./route
 
 const up = "\x1b[A"
+const down = "\x1b[B"
+const right = "\x1b[C"
+const left = "\x1b[D"
 
 type Game { app: App, session: ui.Session }
 
@@ -60,6 +63,42 @@ test "an arrow moves the dancer across the street" {
   expect game.row_of("()") == 12
   game.press(up)
   expect game.row_of("()") == 11
+}
+
+// The column and row at which the dancer is drawn.
+fn Game.dancer(edit self) -> (Int, Int) {
+  row = @row_of("()") else panic("she's on the screen")
+  (@screen().lines()[row].cut_text("()").0.char_count(), row)
+}
+
+test "in every block, the two arrows that are offered move her their way, and the others don't" {
+  var game = Game.new()
+  for block in route.Block.all {
+    while game.app.parade.step() < 32 * Int(block) + 16 { game.app.tick() }
+    for (key, label, columns, rows) in [
+      (up, "↑", 0, -1),
+      (down, "↓", 0, 1),
+      (left, "←", -2, 0),
+      (right, "→", 2, 0),
+    ] {
+      is_across = (rows == 0) == (block.heading is :north | :south)
+      expect game.screen().lines()[23].contains(label) == is_across
+
+      (column, row) = game.dancer()
+      game.press(key)
+      expect game.dancer() == if is_across { (column + columns, row + rows) } else { (column, row) }
+    }
+  }
+}
+
+test "the march keeps time by the clock, however fast the keys come" {
+  var game = Game.new()
+  for _ in 0..70 {
+    game.session.advance(10ms)
+    game.press("s{up}{down}")
+  }
+
+  expect game.app.parade.ticks == 14 and game.app.parade.step() == 2
 }
 
 test "a and d start a spin, and s stops it" {
