@@ -1,11 +1,11 @@
 // A referee watches whole parades, danced at random, and works out from the rules in plain words
-// who should have cheered and how far the march should have got.
+// where the light should have gone, who should have cheered and how far the march should have got.
 import ./city { Sun }
-import ./costume { Spin }
-import ./geometry { Tile }
+import ./costume { Mirror, Pose, Spin }
+import ./geometry { Dot, Tile }
 import ./parade { Parade }
 import ./route { Heading }
-import ./tally
+import ./tally { Tally }
 
 type Move = spin(Spin) | step(Heading) | left_arm | right_arm
 
@@ -25,11 +25,19 @@ fn perform(edit parade: Parade, move: Move) {
 data Spell { first: Int, last: Int }
 
 type Referee {
+  sun: Sun,
+  // Where the spectators stood before the start.
+  faces: Set<Tile>,
   spells: Map<Tile, List<Spell>> = Map(),
   // The last tick on which each drummer was hit.
   last_hit: Map<Int, Int> = Map(),
+  // What a cheer would be worth on each tick.
+  worth: Map<Int, Int> = Map(),
   progress: Int = 0,
 }
+
+// How many steps behind the dancer each drummer is, and in which lane.
+const ranks = [(6, -2), (6, 0), (6, 2), (8, -1), (8, 1)]
 
 // Looks at the parade just after a tick.
 fn Referee.observe(edit self, parade: Parade) {
@@ -38,17 +46,54 @@ fn Referee.observe(edit self, parade: Parade) {
   @progress = min(@progress + 8 - dazzled, 288 * 56)
   expect parade.progress == @progress
 
-  drummers = parade.band.tiles(parade.step())
-  for beam in parade.beams() {
-    target = beam.target()
-    if drummers.find(target) is some(drummer) {
-      @last_hit[drummer] = now
-    } else if parade.crowd.people.has(target) {
-      @note_light(target, now)
-    } else {
-      expect city.ground(target) is :building(_)
-    }
+  step = @progress / 56
+  drummers = ranks.map(((behind, lane)) => route.place(step - behind, lane))
+  targets = parade.pose.mirrors(route.place(step, parade.lane))
+    .filter_map(mirror => @follow_light(mirror, drummers))
+
+  // These are the beams that the screen is about to show.
+  expect parade.beams().map(beam => beam.target()) == targets
+
+  for target in targets {
+    if drummers.find(target) is some(drummer) { @last_hit[drummer] = now }
+    if @faces.has(target) { @note_light(target, now) }
   }
+
+  @worth[now] = targets.size.clamp(1, @groove(now))
+}
+
+// It's 1 until the last drummer can see, and then climbs by one every 30 ticks.
+fn Referee.groove(self, now: Int) -> Int {
+  latest = @last_hit.values().max() else return 7
+  min(1 + max(now - latest - 49, 0) / 30, 7)
+}
+
+// Returns the tile that a panel lights, if it throws any light.
+fn Referee.follow_light(self, mirror: Mirror, drummers: [Tile]) -> Tile? {
+  is_facing_sun = F64(mirror.facing - @sun.bearing).to_radians().cos() > 0.001
+  if not is_facing_sun or city.is_in_shadow(@sun, mirror.at.tile()) { return none }
+
+  bearing = (2 * mirror.facing - @sun.bearing).floor_mod(360)
+  var last = mirror.at
+  for distance in 0..1000 {
+    next = mirror.at.toward(bearing, distance)
+    if next.tile() != last.tile() or distance == 0 {
+      sides = [Dot { ..last, x: next.x }, Dot { ..last, y: next.y }]
+      if distance > 0 and sides.all(side => @is_taken(side.tile(), drummers)) {
+        return mirror.at.corner_cut(bearing, last, next).tile()
+      }
+
+      if @is_taken(next.tile(), drummers) { return next.tile() }
+    }
+
+    last = next
+  }
+
+  panic("no street is that long")
+}
+
+fn Referee.is_taken(self, tile: Tile, drummers: [Tile]) -> Bool {
+  @faces.has(tile) or drummers.has(tile) or city.ground(tile) is :building(_)
 }
 
 fn Referee.note_light(edit self, face: Tile, now: Int) {
@@ -74,7 +119,8 @@ fn cheer_tick(spells: [Spell], last_tick: Int) -> Int? {
 
 // Repeats the routine until the parade is over.
 fn judge(sun: Sun, routine: [Beat]) -> Parade {
-  var parade = Parade.new(sun), referee = Referee {}
+  var parade = Parade.new(sun)
+  var referee = Referee { sun, faces: Set.of(parade.crowd.people.keys()) }
   while not parade.is_over() {
     for beat in routine {
       perform(edit parade, beat.move)
@@ -86,7 +132,7 @@ fn judge(sun: Sun, routine: [Beat]) -> Parade {
     }
   }
 
-  var cheers = List.filled(9, 0)
+  var tallies = List.filled(9, Tally {})
   for face, person in parade.crowd.people {
     expected = if referee.spells.get(face) is some(spells) {
       cheer_tick(spells, parade.ticks)
@@ -95,17 +141,18 @@ fn judge(sun: Sun, routine: [Beat]) -> Parade {
     }
 
     expect person.cheer.map(cheer => Int(cheer.tick)) == expected
-    if expected is not none {
-      expect 1 <= person.applause() <= 7
-      cheers[Int(person.block)] += 1
+    if expected is some(tick) {
+      expect person.applause() == referee.worth[tick]
+      tallies[Int(person.block)].applause += referee.worth[tick]
+      tallies[Int(person.block)].cheers += 1
     }
   }
 
-  expect tally.by_block(parade.crowd.people.values()).map(block => block.cheers) == cheers
+  expect tally.by_block(parade.crowd.people.values()) == tallies
   parade
 }
 
-test "a busy routine gets just the cheers and the pace that the referee expects" {
+test "a busy routine gets just the light, the cheers and the pace that the referee expects" {
   routine = [
     Beat { move: :spin(:clockwise), rest: 30 },
     Beat { move: :left_arm, rest: 3 },
@@ -122,4 +169,12 @@ test "a busy routine gets just the cheers and the pace that the referee expects"
 test "so does any other routine" (sun: Sun, opening: Beat, rest: List<Beat>) {
   set_time_limit(120s)
   _ = judge(sun, [opening] + rest)
+}
+
+test "a pose that's held all the way wins no cheer at all" (sun: Sun, pose: Pose) {
+  set_time_limit(120s)
+  var parade = Parade.new(sun)
+  parade.pose = Pose { ..pose, spin: :still }
+  while not parade.is_over() { parade.tick() }
+  expect parade.crowd.people.all((_, person) => person.cheer is none)
 }
