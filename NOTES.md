@@ -24,6 +24,8 @@
   meets first. One that grazes a lone corner, by less than a quarter of a tile, may go on.
 - The whole band is five drummers. Each stays dazzled for 2.5 s after the last touch of light, and
   takes an eighth off the pace meanwhile.
+- On the inside of a corner an open arm can reach a drummer, who then takes that panel's light
+  whichever way it points.
 - Once every drummer can see, the groove climbs by one each 1.5 s.
 - Only buildings cast shadows. A person stops a beam, but doesn't shade a panel, and the costume
   doesn't block its own beams.

@@ -16,6 +16,24 @@ test "each arm opens two more panels, on its own side" {
   expect right.count(mirror => mirror.part == :right_arm and mirror.at.tile().x > 0) == 2
 }
 
+test "the panels turn with her, and go where she goes" {
+  pose = Pose { facing: 0, is_left_open: true, is_right_open: true }
+  elsewhere = Tile { x: 40, y: -3 }
+  for facing in 0..360 {
+    (sine, cosine) = (F64(facing).to_radians().sin(), F64(facing).to_radians().cos())
+    mirrors = Pose { ..pose, facing }.mirrors(elsewhere)
+    for index, upright in pose.mirrors(spot) {
+      expect mirrors[index].facing == (upright.facing + facing) % 360
+
+      // Both places were rounded to a dot, which can put them 1.21 apart on an axis.
+      (x, y) = (F64(upright.at.x - spot.center().x), F64(upright.at.y - spot.center().y))
+      at = mirrors[index].at
+      expect (F64(at.x - elsewhere.center().x) - (x * cosine - y * sine)).abs() < 1.21
+      expect (F64(at.y - elsewhere.center().y) - (x * sine + y * cosine)).abs() < 1.21
+    }
+  }
+}
+
 test "a spin carries on past north" {
   var pose = Pose { facing: 2, spin: :counterclockwise }
   for _ in 0..2 { pose.tick() }

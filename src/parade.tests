@@ -47,6 +47,36 @@ test "the dancer can't step ahead of the parade or fall behind it" {
   expect parade.dancer_tile() == Tile { x: 10, y: 64 }
 }
 
+test "no panel is ever inside a wall or a spectator" {
+  start = parade_at(0)
+  pose = Pose { facing: 0, is_left_open: true, is_right_open: true }
+  var reach = Set<Tile>()
+  for facing in 0..360 {
+    reach.extend(
+      Pose { ..pose, facing }.mirrors(Tile { x: 0, y: 0 }).map(mirror => mirror.at.tile())
+    )
+  }
+
+  for step in 0..=route.last_step {
+    for lane in -2..=2 {
+      dancer = route.place(step, lane)
+      for offset in reach {
+        tile = Tile { x: dancer.x + offset.x, y: dancer.y + offset.y }
+        expect city.ground(tile) is not :building(_) and not start.crowd.people.has(tile)
+      }
+    }
+  }
+}
+
+test "on the inside of a corner an arm can reach a drummer, who takes that panel's light" {
+  pose = Pose { facing: 340, is_left_open: true, is_right_open: true }
+  var parade = Parade { ..parade_at(67), sun: :morning, lane: -2, pose }
+  beam = parade.beams().first_where(beam => beam.length == 0) else panic("an arm reaches the band")
+  expect beam.mirror.at.tile() == parade.band.tiles(67)[0] and beam.end == beam.mirror.at
+  parade.tick()
+  expect parade.band.drummers[0].is_dazzled()
+}
+
 test "a spin swings the beams twice as far as the dancer turns" {
   var parade = parade_at(0)
   expect parade.beams().map(beam => beam.bearing) == [165, 195, 225]
