@@ -1,0 +1,219 @@
+// Reads the picture back a cell at a time, and holds it to the rules.
+import ./route { Heading }
+import ./spectator { Spectator }
+
+data Cell { glyph: Char, style: Style }
+
+// A cell's place in the city. It's half a tile wide, so `column` is twice a tile's x, or one more.
+data Spot { column: Int, row: Int }
+
+fn Spot.tile(self) -> Tile { Tile { x: @column.floor_div(2), y: @row } }
+
+fn spot_of(dot: Dot) -> Spot { Spot { column: dot.x.floor_div(2), row: dot.y.floor_div(4) } }
+
+type Picture { cells: Map<Spot, Cell>, sun_label: Spot }
+
+// The picture is lined up with the city by finding the dancer, and not by asking the camera. The
+// cells under the sun's label are left out.
+fn Picture.new(parade: Parade, size: (Int, Int)) -> Picture {
+  var frame = Frame.new(size)
+  draw(edit frame, parade)
+
+  (dancer, sun) = (find_text(frame, "()"), find_text(frame, " ☼ sun"))
+  left = 2 * parade.dancer_tile().x - dancer.column
+  top = parade.dancer_tile().y - dancer.row
+
+  var cells = Map<Spot, Cell>()
+  for row, runs in frame.runs() {
+    line = runs.flat_map(run => run.text.char_list().map(glyph => Cell { glyph, style: run.style }))
+    expect line.size == size.0
+    for column, cell in line {
+      if row != sun.row or not (0 <= column - sun.column < 7) {
+        cells[Spot { column: left + column, row: top + row }] = cell
+      }
+    }
+  }
+
+  Picture { cells, sun_label: Spot { column: left + sun.column, row: top + sun.row } }
+}
+
+fn find_text(frame: Frame, text: Str) -> Spot {
+  for row, line in frame.text().lines() {
+    if line.cut_text(text) is (before, some(_)) { return Spot { column: before.char_count(), row } }
+  }
+
+  panic("{text} isn't drawn")
+}
+
+// Shows `check` a hundred or so pictures from one parade, under each sun. She whirls through all
+// the lanes, and is drawn on the smallest terminal and on a larger one of an odd size.
+fn watch_parade(check: fn(Parade, Picture)) {
+  var parade = Parade.new(each(Sun.all))
+  parade.pose = costume.Pose { facing: 0, spin: :clockwise, is_right_open: true }
+  while not parade.is_over() {
+    if parade.ticks % 20 == 0 { parade.sidestep(Heading.all[parade.ticks / 80 % 4]) }
+    if parade.ticks % 70 == 0 { parade.pose.is_left_open = not parade.pose.is_left_open }
+    parade.tick()
+    if parade.ticks % 23 == 0 {
+      check(parade, Picture(parade, if parade.ticks % 4 == 0 { (121, 37) } else { (80, 22) }))
+    }
+  }
+}
+
+// Those that have a sprite, which covers the whole tile.
+fn people_tiles(parade: Parade) -> Set<Tile> {
+  Set.of(parade.crowd.people.keys() + parade.band.tiles(parade.step()) + [parade.dancer_tile()])
+}
+
+fn is_arm(glyph: Char) -> Bool { glyph is '\\' | '/' | '~' }
+
+// A spectator who has just cheered waves an arm on each side.
+fn is_waving_at(parade: Parade, spot: Spot) -> Bool {
+  neighbor = Tile {
+    ..spot.tile(),
+    x: spot.tile().x + if spot.column.floor_mod(2) == 0 { -1 } else { 1 },
+  }
+
+  parade.crowd.people.get(neighbor)?.cheer is some(cheer) and parade.ticks - cheer.tick < 30
+}
+
+// The dots that a Braille character shows, in the order that Unicode numbers them.
+fn dots_shown(spot: Spot, glyph: Char) -> Set<Dot> {
+  var dots = Set<Dot>()
+  if glyph is not '\u{2800}'..='\u{28ff}' { return dots }
+  for bit, (x, y) in [(0, 0), (0, 1), (0, 2), (1, 0), (1, 1), (1, 2), (0, 3), (1, 3)] {
+    if (Int(glyph) >> bit) % 2 == 1 {
+      dots.add(Dot { x: 2 * spot.column + x, y: 4 * spot.row + y })
+    }
+  }
+
+  dots
+}
+
+test "a beam is drawn on just the dots that it crosses, with a spot of light where it lands" {
+  set_time_limit(120s)
+  var dots_seen = 0, spots_seen = 0
+  watch_parade((parade, picture) => {
+    var crossed = Map<Spot, Set<Dot>>(), ends = Set<Spot>()
+    for beam in parade.beams() {
+      ends.add(spot_of(beam.end))
+      for distance in 0..beam.length {
+        dot = beam.mirror.at.toward(beam.bearing, distance)
+        crossed.get_or_insert(spot_of(dot), Set()).add(dot)
+      }
+    }
+
+    people = people_tiles(parade)
+    panels = parade.mirrors().map(mirror => spot_of(mirror.at))
+    for spot, cell in picture.cells {
+      if people.has(spot.tile()) or panels.has(spot) or is_waving_at(parade, spot) { continue }
+      dots = dots_shown(spot, cell.glyph)
+      expect dots == (crossed.get(spot) else Set())
+      expect (cell.glyph == '✶') == ends.has(spot)
+      dots_seen += dots.size
+      if cell.glyph == '✶' { spots_seen += 1 }
+    }
+  })
+
+  expect dots_seen > 1000 and spots_seen > 10
+}
+
+test "a panel is drawn where it is, and shines just when it throws a beam" {
+  set_time_limit(120s)
+  watch_parade((parade, picture) => {
+    (people, beams) = (people_tiles(parade), parade.beams())
+    for spot, cell in picture.cells {
+      if people.has(spot.tile()) or is_waving_at(parade, spot) { continue }
+
+      // Two panels can share a cell, which then shows either.
+      looks = parade.mirrors().filter(mirror => spot_of(mirror.at) == spot).map(mirror => {
+        glyph = if beams.any(beam => beam.mirror == mirror) { '◆' } else { '◇' }
+        (glyph, palette.sequins(mirror.part))
+      })
+
+      expect if cell.glyph is '◆' | '◇' {
+        looks.has((cell.glyph, cell.style.color))
+      } else {
+        looks.is_empty()
+      }
+
+      expect cell.glyph != '◆' or not city.is_in_shadow(parade.sun, spot.tile())
+    }
+  })
+}
+
+fn expected_fill(ground: city.Ground, is_shady: Bool) -> Color {
+  match ground {
+    :building(floors) => palette.roof(floors)
+    :road => if is_shady { palette.shady_road } else { palette.sunny_road }
+    :sidewalk => if is_shady { palette.shady_sidewalk } else { palette.sunny_sidewalk }
+    :lawn => if is_shady { palette.shady_lawn } else { palette.sunny_lawn }
+  }
+}
+
+test "the walls and shadows that are drawn are the ones that the light meets" {
+  set_time_limit(120s)
+  watch_parade((parade, picture) => {
+    people = people_tiles(parade)
+    for spot, cell in picture.cells {
+      tile = spot.tile()
+      is_finish_line = tile.y == 64 and 92 <= tile.x <= 100
+      if people.has(tile) or is_finish_line { continue }
+
+      (ground, is_shady) = (city.ground(tile), city.is_in_shadow(parade.sun, tile))
+      fill = expected_fill(ground, is_shady)
+      if cell.style.bold {
+        // Whatever is drawn over the ground may glow, but the ground shows through.
+        expect [0, 10, 16, 20, 35, 40].any(glow => {
+          cell.style.background == palette.tinted(fill, cell.style.color, glow)
+        })
+
+        continue
+      }
+
+      // The glyphs tell the same story, for a terminal without color.
+      expect cell.style.background == fill
+      expect (cell.glyph == '▒') == (ground is :building(_))
+      expect (cell.glyph == '/')
+        == (is_shady and ground is :road | :sidewalk and spot.column.floor_mod(2) == 0)
+    }
+  })
+}
+
+fn expected_face(person: Spectator) -> Str {
+  if person.eyes is :squinting(_) { return "><" }
+  if person.cheer is not none { return "^^" }
+  if person.eyes is :flashed(_) { "OO" } else { "oo" }
+}
+
+test "everyone is drawn where they stand, and looks the way that the light has left them" {
+  set_time_limit(120s)
+  watch_parade((parade, picture) => {
+    var faces = parade.crowd.people.map((tile, person) => (tile, expected_face(person)))
+    for drummer in parade.band.drummers {
+      sticks = if (parade.step() + drummer.post.lane) % 2 == 0 { `\/` } else { "||" }
+      faces.push((drummer.tile(parade.step()), if drummer.dazzled_for > 0 { "@@" } else { sticks }))
+    }
+
+    for (tile, face) in faces {
+      for half, glyph in face.char_list() {
+        cell = picture.cells.get(Spot { column: 2 * tile.x + half, row: tile.y }) else continue
+        expect cell.glyph == glyph
+      }
+    }
+
+    for spot, cell in picture.cells {
+      if is_waving_at(parade, spot) {
+        expect is_arm(cell.glyph) and cell.style.color == palette.delight
+      }
+    }
+  })
+}
+
+test "the sun is drawn on the side that its light comes from" {
+  parade = Parade.new(each(Sun.all))
+  label = Picture(parade, (121, 61)).sun_label.tile()
+  (east, north) = (label.x - parade.dancer_tile().x, parade.dancer_tile().y - label.y)
+  bearing = F64(east).atan2(F64(north)).to_degrees() + if east < 0 { 360.0 } else { 0.0 }
+  expect (bearing - F64(parade.sun.bearing)).abs() < 2.0
+}
