@@ -225,6 +225,15 @@ test "t changes the time of day, but only before the start" {
   expect game.app.parade.sun == :midday and game.app.stage == :marching
 }
 
+test "the title marks the sun that's chosen" {
+  var game = Game.at_title()
+  for name in ["evening", "morning", "midday"] {
+    game.press("t")
+    expect game.frame().runs()[8].filter(run => run.style.reverse).map(run => run.text)
+      == [" {name} "]
+  }
+}
+
 test "a pause stops the march and the dance" {
   var game = Game.new()
   game.press("d ")
