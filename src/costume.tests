@@ -16,6 +16,15 @@ test "each arm opens two more panels, on its own side" {
   expect right.count(mirror => mirror.part == :right_arm and mirror.at.tile().x > 0) == 2
 }
 
+test "her left side is a mirror image of her right" {
+  panels = Panel.all
+  for index, panel in panels {
+    twin = panels[panels.size - 1 - index]
+    expect panel.worn_at + twin.worn_at == 360 and panel.angle + twin.angle == 360
+    expect panel.reach == twin.reach
+  }
+}
+
 test "the panels turn with her, and go where she goes" {
   pose = Pose { facing: 0, is_left_open: true, is_right_open: true }
   elsewhere = Tile { x: 40, y: -3 }

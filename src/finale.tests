@@ -22,23 +22,32 @@ table shade_for(applause: Int) -> Char {
 
 const moves = Map.of_pairs([('↑', (0, -1)), ('→', (1, 0)), ('↓', (0, 1)), ('←', (-1, 0))])
 
-// An arrow on the map, and the shading that leads on from it.
-data Stretch { arrow: Char, shades: Set<Char> }
+// An arrow on the map, and the shading that leads on from it, with each cell's column and row.
+data Stretch { arrow: Char, shades: Set<Char> = Set(), cells: List<(Int, Int)> = [] }
+
+// The column and row at which this text begins.
+fn place_of(frame: Frame, text: Str) -> (Int, Int) {
+  lines = frame.text().lines()
+  row = lines.find_where(line => line.contains(text)) else panic("{text} isn't drawn")
+  (lines[row].cut_text(text).0.char_count(), row)
+}
 
 // Follows the arrows from the start to the finish line, as a player would.
 fn read_route(frame: Frame) -> List<Stretch> {
   lines = frame.text().lines()
-  label_row = lines.find_where(line => line.contains("start")) else panic("it's labeled")
-  var column = lines[label_row].cut_text("start").0.char_count(), row = label_row + 1
+  label = place_of(frame, "start")
+  var column = label.0, row = label.1 + 1
   var stretches = List<Stretch>(), move = (0, 0)
   loop {
     glyph = lines[row].char_list()[column]
     if glyph == '▀' { return stretches }
     if moves.get(glyph) is some(turn) {
       move = turn
-      stretches.push(Stretch { arrow: glyph, shades: Set() })
+      stretches.push(Stretch { arrow: glyph })
     } else if glyph != ' ' {
-      stretches[stretches.size - 1].shades.add(glyph)
+      edit stretch = stretches[stretches.size - 1]
+      stretch.shades.add(glyph)
+      stretch.cells.push((column, row))
     }
 
     column += move.0
@@ -70,6 +79,17 @@ test "each block on the route is shaded by its own applause, and the totals miss
   }
 
   expect shades_seen.size == 4
+}
+
+test "each block's name is just under its own stretch of the route, or to the right of it" {
+  var frame = Frame.new(each((80, 23), (121, 37), (255, 90)))
+  draw(edit frame, Parade.new(:morning))
+  for index, stretch in read_route(frame) {
+    (column, row) = place_of(frame, Block.all[index].title)
+    expect stretch.cells.has(
+      if stretch.arrow is '←' | '→' { (column, row - 1) } else { (column - 3, row) }
+    )
+  }
 }
 
 test "a block's shade changes just where the legend says, however many cheered" {

@@ -118,6 +118,22 @@ test "a beam is drawn on just the dots that it crosses, with a spot of light whe
   expect dots_seen > 1000 and spots_seen > 10
 }
 
+test "a beam has the color of the part that throws it, so that she can tell which arm to close" {
+  set_time_limit(120s)
+  watch_parade((parade, picture) => {
+    var colors = Map<Spot, List<Color>>()
+    for beam in parade.beams() {
+      for dot in List.filled_by(beam.length, distance => beam.dot(distance)) + [beam.end] {
+        colors.get_or_insert(spot_of(dot), []).push_unique(palette.sequins(beam.mirror.part))
+      }
+    }
+
+    for spot, cell in picture.cells {
+      if cell.glyph is '\u{2800}'..='\u{28ff}' | '✶' { expect colors[spot].has(cell.style.color) }
+    }
+  })
+}
+
 test "a panel is drawn where it is, and shines just when it throws a beam" {
   set_time_limit(120s)
   watch_parade((parade, picture) => {
@@ -178,6 +194,35 @@ test "the walls and shadows that are drawn are the ones that the light meets" {
         == (is_shady and ground is :road | :sidewalk and spot.column.floor_mod(2) == 0)
     }
   })
+}
+
+fn brightness(color: Color) -> Int {
+  :rgb(red, green, blue) = color else panic("every color in the palette is RGB")
+  Int(red) + Int(green) + Int(blue)
+}
+
+test "any ground in shadow is darker than any in the sun" {
+  shady = each(palette.shady_road, palette.shady_sidewalk, palette.shady_lawn)
+  sunny = each(palette.sunny_road, palette.sunny_sidewalk, palette.sunny_lawn)
+  expect brightness(shady) < brightness(sunny)
+}
+
+test "the arrows on the road point the way that the parade will go, to the finish line" {
+  set_time_limit(120s)
+  var arrows_seen = Set<Int>(), has_seen_finish = false
+  watch_parade((parade, picture) => {
+    for step in parade.step()..=route.last_step {
+      (tile, next) = (route.center_line(step), route.center_line(step + 1))
+      cell = picture.cells.get(spot_of(tile.center())) else continue
+      if step == route.last_step and cell.glyph == '▄' { has_seen_finish = true }
+      heading = Heading.all.first_where(way => way.arrow == "{cell.glyph}") else continue
+      expect (heading.dx, heading.dy) == (next.x - tile.x, next.y - tile.y)
+      arrows_seen.add(step)
+    }
+  })
+
+  // There's one every four steps, and she has passed the first before any picture is taken.
+  expect arrows_seen == Set.of(List.filled_by(71, index => 4 + 4 * index)) and has_seen_finish
 }
 
 fn expected_face(person: Spectator) -> Str {
