@@ -38,9 +38,8 @@ pub proof fn line_is_unbroken(start: Dot, bearing: Bearing, distance: Size) {
     <= 1
   claim 2 * dots_apart(start, start.toward(bearing, distance)) >= distance - 1
 
-  prove 2 * max(sines[bearing].abs(), sines[turned(bearing, 90)].abs()) >= sine_scale by {
-    cases bearing
-  }
+  // Every bearing moves at least half a dot at each step, along one axis or the other.
+  prove 2 * max(sines[bearing].abs(), sines[turned(bearing, 90)].abs()) >= sine_scale
 
   scaled_by_half(distance, sines[bearing])
   scaled_by_half(distance, sines[turned(bearing, 90)])

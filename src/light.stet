@@ -46,6 +46,8 @@ pub fn Scene.beam_from(self, mirror: Mirror) -> Beam? {
   loop {
     invariant last == mirror.at.toward(bearing, max(length - 1, 0))
     invariant every distance in 0..length { gets_to(self, mirror.at, bearing, distance) }
+
+    // By this length it has left town, where it's all buildings.
     decreases 2 * (mirror.at.x.abs() + mirror.at.y.abs()) + 1000 - length
 
     next = mirror.at.toward(bearing, length)
