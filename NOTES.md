@@ -17,7 +17,8 @@
 ## Other rules
 - Light that stays on a face for 0.3 s is a glare. A step of the march takes 0.35 s, so a beam has to
   be swept to win a cheer.
-- The cheer comes when the flash has passed, and its worth is reckoned at that moment.
+- The cheer comes when the flash has passed, and its worth is reckoned at that moment. A flash that's
+  still on a face at the finish wins nothing.
 - A squint ends after 2.5 s with no light. Nobody cheers during one, but they can afterward.
 - A beam never fades, so it can win a cheer from another block, which counts for that block.
 - A beam that's caught between two things at their corners lights only the one that its exact line
@@ -27,6 +28,7 @@
 - On the inside of a corner an open arm can reach a drummer, who then takes that panel's light
   whichever way it points.
 - Once every drummer can see, the groove climbs by one each 1.5 s.
+- A whole tile is in shadow or in the sun, as its middle is, and so is any panel over it.
 - Only buildings cast shadows. A person stops a beam, but doesn't shade a panel, and the costume
   doesn't block its own beams.
 - The dancer has five lanes. She doesn't turn with the street at a corner.
