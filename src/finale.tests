@@ -117,3 +117,12 @@ test "the verdict goes by the average block's applause" {
   draw_summary(edit frame, 0, Parade.new(:morning), tallies)
   expect frame.text().contains(verdict)
 }
+
+test "on a terminal of 15 rows, one block's score doesn't run into another's" {
+  parade = rocked_parade(:morning, is_open: true)
+  fans = parade.crowd.people.values().filter(fan => fan.block == :grand and fan.cheer is not none)
+  var frame = Frame.new((120, 14))
+  draw(edit frame, parade)
+  expect frame.text().contains(" {fans.sum(fan => fan.applause())} from {fans.size}/40")
+    and frame.text().contains("Linden Hill")
+}
