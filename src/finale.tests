@@ -126,3 +126,59 @@ test "on a terminal of 15 rows, one block's score doesn't run into another's" {
   expect frame.text().contains(" {fans.sum(fan => fan.applause())} from {fans.size}/40")
     and frame.text().contains("Linden Hill")
 }
+
+// Words with single spaces between them. One that's `at_edge` may have been cropped.
+data Phrase { text: Text, row: Int, at_edge: Bool }
+
+fn Phrase.reads(self, text: Str) -> Bool { @text == text or (@at_edge and text.starts_with(@text)) }
+
+fn is_route_glyph(glyph: Char) -> Bool { "░▒▓█↑→↓←▀▄".char_list().has(glyph) }
+
+// All that's written between the summary and the legend, apart from the route itself.
+fn map_phrases(frame: Frame) -> List<Phrase> {
+  var phrases = List<Phrase>(), is_on_map = false
+  for row, line in frame.text().lines() {
+    if line.contains("→") { is_on_map = true }
+    if not is_on_map or line.trim().starts_with("░░ hushed") { continue }
+
+    words = line.char_list().map(glyph => if is_route_glyph(glyph) { "  " } else { "{glyph}" })
+    for piece in words.join("").split_text("  ") {
+      text = piece.trim()
+      if text.is_empty() { continue }
+      at_edge =
+        line.trim_end().ends_with(text) and line.trim_end().char_count() >= frame.columns - 1
+      phrases.push(Phrase { text, row, at_edge })
+    }
+  }
+
+  phrases
+}
+
+test "at any size, each name on the map has its own score, and only the screen's edge hides any" {
+  set_time_limit(120s)
+  parade = rocked_parade(:morning, is_open: each(false, true))
+  scores = Block.all.map(block => {
+    fans = parade.crowd.people.values().filter(fan => fan.block == block and fan.cheer is not none)
+    "{fans.sum(fan => fan.applause())} from {fans.size}/40"
+  })
+
+  for columns in 10..=100 {
+    for rows in 0..=30 {
+      var frame = Frame.new((columns, rows))
+      draw(edit frame, parade)
+      phrases = map_phrases(frame)
+      for phrase in phrases {
+        above = phrases.filter(other => other.row == phrase.row - 1)
+        expect phrase.reads("start") or phrase.reads("finish") or Block.all.any(block => {
+          phrase.reads(block.title)
+            or (phrase.reads(scores[Int(block)]) and above.any(name => name.reads(block.title)))
+        })
+      }
+
+      // The legend is below everything else.
+      if columns >= 80 and (rows >= 23 or frame.text().contains("hushed")) {
+        expect phrases.size == 2 * Block.all.size + 2
+      }
+    }
+  }
+}
