@@ -31,6 +31,10 @@ table verdict(volume: Volume) -> Str {
 const blocks_across = 3
 const blocks_down = 2
 
+// In any less room the labels would overlap, so a smaller screen crops the map.
+const min_block_columns = 18
+const min_block_rows = 5
+
 // Where the map's crossings fall on the screen.
 data Grid { left: Int, top: Int, block_columns: Int, block_rows: Int }
 
@@ -42,8 +46,8 @@ pub fn draw(edit frame: Frame, parade: Parade) {
   tallies = tally.by_block(parade.crowd.people.values())
 
   // The labels need 18 columns to the right, and the summary and the legend need 10 rows.
-  block_columns = ((frame.columns - 18) / blocks_across).clamp(4, 26)
-  block_rows = ((frame.rows - 10) / blocks_down).clamp(2, 9)
+  block_columns = ((frame.columns - 18) / blocks_across).clamp(min_block_columns, 26)
+  block_rows = ((frame.rows - 10) / blocks_down).clamp(min_block_rows, 9)
   top = max(frame.rows - blocks_down * block_rows - 10, 0) / 2
   left = max(frame.columns - blocks_across * block_columns - 16, 0) / 2
   grid = Grid { left, top: top + 4, block_columns, block_rows }
