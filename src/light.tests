@@ -20,6 +20,13 @@ test "a panel throws nothing in a tower's shadow, or with its back to the sun" {
   expect beam_in_street(mirror_at(12, 0, 15)) is none
 }
 
+test "a panel throws nothing where just the corner of a tower hides the sun" {
+  // The line from this tile of Linden Hill to the evening sun goes through the tower's corner.
+  expect city.ground(Tile { x: 19, y: 13 }) == :building(9)
+  crowd = Crowd.new()
+  expect Scene { sun: :evening, crowd, drummers: [] }.beam_from(mirror_at(33, 7, 245)) is none
+}
+
 test "a beam down an empty street ends at the edge of town" {
   beam = beam_in_street(mirror_at(0, 0, 142)) else panic("it's in the sun")
   expect beam.bearing == 89 and beam.target() == Tile { x: 121, y: -2 }

@@ -102,6 +102,15 @@ test "a beam doesn't slip between two spectators who stand corner to corner" {
   expect parade.crowd.people[behind].eyes == :watching
 }
 
+test "a beam doesn't go through the corner of a spectator who stands alone" {
+  var parade = Parade { ..parade_at(6), sun: :morning, pose: Pose { facing: 276 } }
+  (front, behind) = (Tile { x: 12, y: 58 }, Tile { x: 15, y: 57 })
+  expect parade.beams().first_where(beam => beam.bearing == 47)?.target() == front
+
+  parade.tick()
+  expect [front, behind].map(tile => parade.crowd.people[tile].eyes) == [:flashed(1), :watching]
+}
+
 test "a sweep across the sidewalk wins cheers, which are louder with an arm open" {
   is_open = each(false, true)
   var parade = parade_at(9)
