@@ -1,3 +1,5 @@
+import ./exact { Ray }
+
 test "a street has nine tiles of road between two sidewalks of three" {
   for y in -4..=4 { expect ground(Tile { x: 16, y }) == :road }
   for y in [-7, -6, -5, 5, 6, 7] { expect ground(Tile { x: 16, y }) == :sidewalk }
@@ -24,39 +26,26 @@ test "a tower's shadow falls away from the sun, and ends where its height says" 
 
 test "the sun shines down a side street" { expect not is_in_shadow(:midday, Tile { x: 32, y: 0 }) }
 
-// Whether each of the four dots around a point is in a building that shades this far.
-fn shading_around(x: F64, y: F64, floors_needed: Int) -> List<Bool> {
-  [(0.0, 0.0), (0.0, 1.0), (1.0, 0.0), (1.0, 1.0)].map(((east, south)) => {
-    tile = Tile {
-      x: ((x + east) / 4.0).floor().to_int() else panic("it's finite"),
-      y: ((y + south) / 4.0).floor().to_int() else panic("it's finite"),
-    }
-
-    ground(tile) is :building(floors) and floors >= floors_needed
-  })
-}
-
-// The claim on `is_in_shadow` shares `hides_sun` with the code, so this works it out in floats. The
-// two may only differ where a sunbeam passes within a dot of a wall.
+// The claim on `is_in_shadow` shares `hides_sun` with the code, so this works it out in floats.
 test "all over town, a tile is in shadow just when a building is between it and the sun" {
   (sun, degrees, dots_per_floor) =
-    each((Sun.morning, 115.0, 6), (Sun.midday, 195.0, 5), (Sun.evening, 245.0, 7))
-  (east, north) = (F64(degrees).to_radians().sin(), F64(degrees).to_radians().cos())
+    each((Sun.morning, 115, 6), (Sun.midday, 195, 5), (Sun.evening, 245, 7))
+
+  // The tiles on the way to the sun from (0, 0), and how far off each is.
+  ray = Ray(Tile { x: 0, y: 0 }.center(), degrees)
+  var way = List<(Tile, F64)>()
+  for x in -20..=20 {
+    for y in -20..=20 {
+      if ray.entry(Tile { x, y }) is some(distance) { way.push((Tile { x, y }, distance)) }
+    }
+  }
+
   for x in -8..=104 {
     for y in -8..=72 {
-      var is_surely_shaded = false, may_be_shaded = false
-      for distance in 0..80 {
-        shading = shading_around(
-          F64(4 * x + 2) + east * F64(distance),
-          F64(4 * y + 2) - north * F64(distance),
-          floors_needed: distance.ceil_div(dots_per_floor),
-        )
-        if not shading.has(false) { is_surely_shaded = true }
-        if shading.has(true) { may_be_shaded = true }
-      }
-
-      is_shaded = is_in_shadow(sun, Tile { x, y })
-      expect if is_shaded { may_be_shaded } else { not is_surely_shaded }
+      expect is_in_shadow(sun, Tile { x, y }) == way.any(((offset, distance)) => {
+        ground(Tile { x: x + offset.x, y: y + offset.y }) is :building(floors)
+          and distance <= F64(floors * dots_per_floor)
+      })
     }
   }
 }

@@ -1,3 +1,7 @@
+import ./band { Band }
+import ./costume { Pose }
+import ./exact { Ray }
+import ./route
 import ./spectator { Cheer }
 
 // The midday sun is at 195 degrees.
@@ -69,4 +73,45 @@ test "two who stand corner to corner stop a beam, and shield whoever is behind" 
 test "a beam that only touches one person's corner goes on" {
   (beside, behind) = (each(Tile { x: 13, y: 0 }, Tile { x: 12, y: 1 }), Tile { x: 14, y: 2 })
   expect target_past([beside, behind]) == behind
+}
+
+// The game's sines are rounded, which can put a long beam this many dots off its line.
+const slack = 0.01
+
+// The claims follow the same line of dots as the code, so this asks the tiles themselves.
+fn expect_first_hit(scene: Scene, beam: Beam) {
+  ray = Ray(beam.mirror.at, beam.bearing)
+  (start, target) = (beam.mirror.at.tile(), beam.target())
+  reach = ray.entry(target, slack) else panic("a beam lit {target}, which is off its line")
+  for x in min(start.x, target.x)..=max(start.x, target.x) {
+    for y in min(start.y, target.y)..=max(start.y, target.y) {
+      tile = Tile { x, y }
+      if tile != target and (ray.entry(tile, -slack) else reach) >= reach { continue }
+
+      is_taken = city.ground(tile) is :building(_)
+        or scene.crowd.people.has(tile)
+        or scene.drummers.has(tile)
+      expect is_taken == (tile == target)
+    }
+  }
+}
+
+test "all along the route, a beam lights the first thing that its exact line meets" {
+  set_time_limit(120s)
+  (sun, crowd) = (each(Sun.all), Crowd.new())
+  var bearings = Set<Int>()
+  for step in 0..=route.last_step {
+    scene = Scene { sun, crowd, drummers: Band.new().tiles(step) }
+    for facing in step % 7..360 by 7 {
+      pose = Pose { facing, is_left_open: true, is_right_open: true }
+      for mirror in pose.mirrors(route.place(step, facing % 5 - 2)) {
+        beam = scene.beam_from(mirror) else continue
+        expect_first_hit(scene, beam)
+        bearings.add(beam.bearing)
+      }
+    }
+  }
+
+  // That's every other degree, but for the one that would need a panel edge-on to the sun.
+  expect bearings.size == 179
 }
