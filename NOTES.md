@@ -21,8 +21,8 @@
   still on a face at the finish wins nothing.
 - A squint ends after 2.5 s with no light. Nobody cheers during one, but they can afterward.
 - A beam never fades, so it can win a cheer from another block, which counts for that block.
-- A beam that's caught between two things at their corners lights only the one that its exact line
-  meets first. One that grazes a lone corner, by less than a quarter of a tile, may go on.
+- A beam stops if its line enters any part of a tile that's taken. An exact diagonal goes past one
+  corner that it only touches, but stops between two, and lights the one to its east or west.
 - The whole band is five drummers. Each stays dazzled for 2.5 s after the last touch of light, and
   takes an eighth off the pace meanwhile.
 - On the inside of a corner an open arm can reach a drummer, who then takes that panel's light

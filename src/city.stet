@@ -1,5 +1,5 @@
 // The city's grid of streets, its buildings, and the shadows that they cast.
-import ./geometry { Bearing, Tile }
+import ./geometry { Bearing, Dot, Tile }
 
 // Streets cross wherever x and y are both multiples of this.
 pub const block_length = 32
@@ -51,10 +51,17 @@ fn lot_number(coordinate: Int) -> Int {
   3 * coordinate.floor_div(block_length) + from_sidewalk / lot_width
 }
 
-// Whether the building that's this many dots toward the sun, if any, is tall enough to hide it.
-fn hides_sun(sun: Sun, tile: Tile, distance: Int) -> Bool {
-  ground(tile.center().toward(sun.bearing, distance).tile()) is :building(floors)
-    and distance <= floors * sun.shadow_per_floor
+// Whether there's a building on this dot whose shadow is at least this long.
+fn shades(sun: Sun, dot: Dot, distance: Size) -> Bool {
+  ground(dot.tile()) is :building(floors) and distance <= floors * sun.shadow_per_floor
+}
+
+// Whether a line toward the sun meets a building that's tall enough to hide it, in the step that
+// takes the line this far.
+fn hides_sun(sun: Sun, tile: Tile, distance: Size) -> Bool {
+  start = tile.center()
+  shades(sun, start.toward(sun.bearing, distance), distance)
+    or (start.corner_cut(sun.bearing, distance) is some(cut) and shades(sun, cut, distance))
 }
 
 // Only buildings cast shadows.

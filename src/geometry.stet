@@ -53,16 +53,23 @@ proof fn scaled_by_half(distance: Size, sine: Int) {
 // A diagonal step counts as one.
 pub spec fn dots_apart(a: Dot, b: Dot) -> Int { max((a.x - b.x).abs(), (a.y - b.y).abs()) }
 
-// A line from this dot steps diagonally from `last` to `next`. Returns the dot beside that step
-// whose corner the exact line cuts. At a dead heat, it's the one to the east or west of `last`.
-pub fn Dot.corner_cut(self, bearing: Bearing, last: Dot, next: Dot) -> Dot {
-  // How far it is to the edges between the two, in half dots.
-  (across, down) = ((last.x + next.x - 2 * @x).abs(), (last.y + next.y - 2 * @y).abs())
-  if across * sines[turned(bearing, 90)].abs() <= down * sines[bearing].abs() {
-    Dot { x: next.x, y: last.y }
-  } else {
-    Dot { x: last.x, y: next.y }
+// When a line of dots takes a diagonal step, the exact line cuts the corner of a third dot on the
+// way. Returns that dot for the step that takes the line this far. There's none if the step is
+// straight, or if the line goes through the very point where the four dots meet.
+pub fn Dot.corner_cut(self, bearing: Bearing, distance: Size) -> Dot? {
+  claim if result is some(cut) {
+    (from, to) = (@toward(bearing, max(distance - 1, 0)), @toward(bearing, distance))
+    cut == Dot { ..from, x: to.x } or cut == Dot { ..from, y: to.y }
   }
+
+  (last, next) = (@toward(bearing, max(distance - 1, 0)), @toward(bearing, distance))
+  if last.x == next.x or last.y == next.y { return none }
+
+  // These are in proportion to how far the line runs before it leaves the last column, and row.
+  to_column = (last.x + next.x - 2 * @x).abs() * sines[turned(bearing, 90)].abs()
+  to_row = (last.y + next.y - 2 * @y).abs() * sines[bearing].abs()
+  if to_column == to_row { return none }
+  if to_column < to_row { Dot { ..last, x: next.x } } else { Dot { ..last, y: next.y } }
 }
 
 // The sine of each bearing, times `sine_scale`. Whole numbers keep a beam's path exact.

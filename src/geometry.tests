@@ -32,14 +32,17 @@ test "a diagonal step cuts the corner that the exact line does" {
     (east, north) = vector(bearing)
     for distance in 1..=200 {
       (last, next) = (origin.toward(bearing, distance - 1), origin.toward(bearing, distance))
-      if last.x == next.x or last.y == next.y { continue }
+      cut = origin.corner_cut(bearing, distance)
+      if last.x == next.x or last.y == next.y {
+        expect cut is none
+        continue
+      }
 
       // How far along the line it leaves the last dot's column, and its row.
       (to_column, to_row) = (F64(last.x + next.x) / 2.0 / east, F64(last.y + next.y) / -2.0 / north)
       (sideways, upright) = (Dot { ..last, x: next.x }, Dot { ..last, y: next.y })
-      cut = origin.corner_cut(bearing, last, next)
       if bearing % 90 == 45 {
-        expect cut == sideways
+        expect cut is none
       } else if (to_column - to_row).abs() > 0.01 {  // The sines are rounded.
         expect cut == if to_column < to_row { sideways } else { upright }
       }

@@ -8,7 +8,7 @@ import ./geometry { Bearing, Dot, Tile, reflect }
 pub data Scene { sun: Sun, crowd: read Crowd, drummers: List<Tile> }
 
 // It leaves its mirror on `bearing`, crosses `length` dots, and lands on `end`. That's the next dot
-// on its line, or one beside it if the beam is caught between two things.
+// on its line, or one beside it if the beam runs into a corner.
 pub data Beam { mirror: Mirror, bearing: Bearing, length: Size, end: Dot }
 
 pub fn Beam.dot(self, distance: Int) -> Dot { @mirror.at.toward(@bearing, distance) }
@@ -52,8 +52,13 @@ pub fn Scene.beam_from(self, mirror: Mirror) -> Beam? {
 
     next = mirror.at.toward(bearing, length)
     proof geometry.line_is_unbroken(mirror.at, bearing, length)
+    if mirror.at.corner_cut(bearing, length) is some(cut) and @is_blocked(cut.tile()) {
+      return Beam { mirror, bearing, length, end: cut }
+    }
+
+    // Only an exact diagonal gets this far between two things, and it meets both at once.
     if @is_pinched(last.tile(), next.tile()) {
-      return Beam { mirror, bearing, length, end: mirror.at.corner_cut(bearing, last, next) }
+      return Beam { mirror, bearing, length, end: Dot { ..last, x: next.x } }
     }
 
     if @is_blocked(next.tile()) { return Beam { mirror, bearing, length, end: next } }
@@ -84,9 +89,20 @@ spec fn stride(start: Dot, bearing: Bearing, distance: Size) -> (Tile, Tile) {
   (start.toward(bearing, max(distance - 1, 0)).tile(), start.toward(bearing, distance).tile())
 }
 
+// The solid tile, if any, whose corner a line cuts in the step that takes it this far.
+spec fn corner_hit(scene: Scene, start: Dot, bearing: Bearing, distance: Size) -> Tile? {
+  if start.corner_cut(bearing, distance) is some(cut) and is_solid(scene, cut.tile()) {
+    cut.tile()
+  } else {
+    none
+  }
+}
+
 spec fn gets_to(scene: Scene, start: Dot, bearing: Bearing, distance: Size) -> Bool {
   (from, to) = stride(start, bearing, distance)
-  has_way_round(scene, from, to) and not is_solid(scene, to)
+  corner_hit(scene, start, bearing, distance) is none
+    and has_way_round(scene, from, to)
+    and not is_solid(scene, to)
 }
 
 // The beam lights what's in the way of its last step, and nothing that's behind or beside that.
@@ -94,7 +110,9 @@ spec fn lights_obstacle(scene: Scene, beam: Beam) -> Bool {
   (from, to) = stride(beam.mirror.at, beam.bearing, beam.length)
   target = beam.end.tile()
   is_solid(scene, target)
-    and if has_way_round(scene, from, to) {
+    and if corner_hit(scene, beam.mirror.at, beam.bearing, beam.length) is some(corner) {
+      target == corner
+    } else if has_way_round(scene, from, to) {
       target == to
     } else {
       target == Tile { ..from, x: to.x } or target == Tile { ..from, y: to.y }

@@ -78,9 +78,12 @@ fn Referee.follow_light(self, mirror: Mirror, drummers: [Tile]) -> Tile? {
   for distance in 0..1000 {
     next = mirror.at.toward(bearing, distance)
     if next.tile() != last.tile() or distance == 0 {
+      cut = mirror.at.corner_cut(bearing, distance)?.tile()
+      if cut is some(corner) and @is_taken(corner, drummers) { return corner }
+
       sides = [Dot { ..last, x: next.x }, Dot { ..last, y: next.y }]
       if distance > 0 and sides.all(side => @is_taken(side.tile(), drummers)) {
-        return mirror.at.corner_cut(bearing, last, next).tile()
+        return sides[0].tile()
       }
 
       if @is_taken(next.tile(), drummers) { return next.tile() }
