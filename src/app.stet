@@ -1,13 +1,24 @@
 // Which screen the player is on, and the parade behind it.
 import ./city { Sun }
-import ./crowd { keeps_cheers }
+import ./crowd { is_fresh, keeps_cheers }
 import ./parade { Parade }
 
 pub type Stage = rehearsing | marching | paused | finished
 
 pub type App { pub readonly stage: Stage = :rehearsing, pub parade: Parade }
 
-pub fn App.new(sun: Sun) -> App { App { parade: Parade.new(sun) } }
+pub fn App.new(sun: Sun) -> App {
+  claim is_new_visit(result, sun)
+
+  App { parade: Parade.new(sun) }
+}
+
+spec fn is_new_visit(app: App, sun: Sun) -> Bool {
+  app.stage is :rehearsing
+    and app.parade.sun == sun
+    and app.parade.progress == 0
+    and is_fresh(app.parade.crowd)
+}
 
 pub fn App.tick(edit self) {
   claim keeps_cheers((old @parade).crowd, @parade.crowd)
@@ -41,6 +52,13 @@ pub fn App.proceed(edit self) {
   // Pausing and carrying on can't give anyone a second cheer.
   claim old @stage is :finished or identical(@parade, old @parade)
 
+  // It always goes on, and never skips to the map.
+  claim match old @stage {
+    :rehearsing | :paused => @stage is :marching
+    :marching => @stage is :paused
+    :finished => is_new_visit(self, (old @parade).sun)
+  }
+
   match @stage {
     :rehearsing | :paused => @stage = :marching
     :marching => @stage = :paused
@@ -48,7 +66,11 @@ pub fn App.proceed(edit self) {
   }
 }
 
-pub fn App.restart(edit self) { self = App.new(@parade.sun) }
+pub fn App.restart(edit self) {
+  claim is_new_visit(self, (old @parade).sun)
+
+  self = App.new(@parade.sun)
+}
 
 pub fn App.choose_next_sun(edit self) {
   self = App.new(Sun.all[(Int(@parade.sun) + 1) % Sun.all.size])

@@ -47,6 +47,11 @@ pub fn Band.watch(edit self, lit: [Tile], step: Int) {
         == if lit.has(was.tile(step)) { dazzle_ticks } else { max(was.dazzled_for - 1, 0) }
   }
 
+  // However long a dazzle is set to last, light never goes unpunished.
+  claim every index, was in old @drummers {
+    not lit.has(was.tile(step)) or @drummers[index].dazzled_for > 0
+  }
+
   for edit drummer in @drummers {
     if lit.has(drummer.tile(step)) {
       drummer.dazzled_for = dazzle_ticks

@@ -17,9 +17,16 @@ pub spec fn keeps_cheers(was: Crowd, now: Crowd) -> Bool {
   }
 }
 
+// Nobody has cheered, and everyone's eyes are rested.
+pub spec fn is_fresh(crowd: Crowd) -> Bool {
+  every _, person in crowd.people { person.cheer is none and person.eyes is :watching }
+}
+
 // The same people stand in the same places each time, so that a player can learn the route. Every
 // block has as many, so that their applause can be compared.
 pub fn Crowd.new() -> Crowd {
+  claim is_fresh(result)
+
   var people = Map<Tile, Spectator>(), rng = random.new(1)
   for block in Block.all {
     free = standing_room(block).filter(tile => not people.has(tile))

@@ -2,7 +2,7 @@
 import ./band { Band }
 import ./city { Sun }
 import ./costume { Mirror, Pose }
-import ./crowd { Crowd, keeps_cheers }
+import ./crowd { Crowd, is_fresh, keeps_cheers }
 import ./geometry { Bearing, Tile, turned }
 import ./light { Beam, Scene }
 import ./route { Heading, Lane }
@@ -30,6 +30,8 @@ pub type Parade {
   claim every method { keeps_cheers(old @crowd, @crowd) }
 
 pub fn Parade.new(sun: Sun) -> Parade {
+  claim result.sun == sun and result.progress == 0 and is_fresh(result.crowd)
+
   Parade { sun, pose: Pose { facing: opening_facing(sun) }, crowd: Crowd.new(), band: Band.new() }
 }
 

@@ -41,7 +41,7 @@ pub spec fn reacts(was: Spectator, now: Spectator, is_lit: Bool, cheer: Cheer) -
 }
 
 pub fn Spectator.new(block: Block) -> Spectator {
-  claim result.cheer is none
+  claim result.block == block and result.cheer is none and result.eyes is :watching
 
   Spectator { block }
 }
