@@ -260,7 +260,7 @@ test "marching again is a new visit, under the same sun" {
   game.press("t\rd")
   game.finish()
   expect game.app.parade.crowd.applause() > 0
-  game.press("\r")
+  game.press(each("\r", " "))
   expect game.app.stage == :rehearsing and game.app.parade.sun == :evening
   expect game.app.parade.crowd.people.all((_, person) => person.cheer is none)
 }
@@ -270,6 +270,16 @@ test "r starts over from a pause" {
   game.wait(7)
   game.press(" r")
   expect game.app.stage == :rehearsing and game.app.parade.progress == 0
+}
+
+test "r does nothing at the title or on the map" {
+  var game = Game.at_title()
+  game.press("zr")
+  expect game.app.parade.pose.is_left_open
+  game.press("\r")
+  game.finish()
+  game.press("r")
+  expect game.app.stage == :finished
 }
 
 test "the title, the street and the pause can be drawn at any size" (columns: u8, rows: u8) {
