@@ -3,6 +3,10 @@
 ## Open questions
 - **What is a "visit of the parade"?** The route passes each block once, so a visit is taken to be
   one whole parade. Marching again is a new visit, and everyone can cheer again.
+- **Should a panel that touches a drummer dazzle them, even if it points away?** Today it does, and no
+  beam is drawn. It can happen from two to four steps after each corner, in the two inside lanes. In
+  the innermost, the cape can do it with both arms closed. Marching the band further back would end
+  it, but would also make the band easier to miss everywhere else.
 
 ## What must always hold
 1. Every beam leaves its panel as it would a mirror, given where the sun is.
@@ -25,8 +29,6 @@
   corner that it only touches, but stops between two, and lights the one to its east or west.
 - The whole band is five drummers. Each stays dazzled for 2.5 s after the last touch of light, and
   takes an eighth off the pace meanwhile.
-- On the inside of a corner an open arm can reach a drummer, who then takes that panel's light
-  whichever way it points.
 - Once every drummer can see, the groove climbs by one each 1.5 s.
 - A whole tile is in shadow or in the sun, as its middle is, and so is any panel over it.
 - Only buildings cast shadows. A person stops a beam, but doesn't shade a panel, and the costume

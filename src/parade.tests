@@ -77,6 +77,30 @@ test "on the inside of a corner an arm can reach a drummer, who takes that panel
   expect parade.band.drummers[0].is_dazzled()
 }
 
+test "the cape can reach a drummer too, but only for one step of a corner, in the inside lane" {
+  start = parade_at(0)
+  var by_arm = Set<(Int, Int)>(), by_cape = Set<(Int, Int)>()
+  for step in 0..=route.last_step {
+    drummers = start.band.tiles(step)
+    for lane in -2..=2 {
+      for facing in 0..360 {
+        pose = Pose { facing, is_left_open: true, is_right_open: true }
+        for mirror in pose.mirrors(route.place(step, lane)) {
+          if not drummers.has(mirror.at.tile()) { continue }
+          if mirror.part == :cape { by_cape.add((step, lane)) } else { by_arm.add((step, lane)) }
+        }
+      }
+    }
+  }
+
+  // Each corner's step, and its inside lane.
+  corners = [(64, -2), (96, -2), (128, 2), (160, 2), (224, 2)]
+  expect by_cape == Set.of(corners.map(((corner, inside)) => (corner + 3, inside)))
+  expect by_arm.all(((step, lane)) => {
+    corners.any(((corner, inside)) => 2 <= step - corner <= 4 and (lane - inside).abs() <= 1)
+  })
+}
+
 test "a spin swings the beams twice as far as the dancer turns" {
   var parade = parade_at(0)
   expect parade.beams().map(beam => beam.bearing) == [165, 195, 225]
