@@ -7,6 +7,13 @@
   beam is drawn. It can happen from two to four steps after each corner, in the two inside lanes. In
   the innermost, the cape can do it with both arms closed. Marching the band further back would end
   it, but would also make the band easier to miss everywhere else.
+- **Should all 360 spectators be within reach?** About 20 always stand behind someone or something,
+  and can't be lit from anywhere on the route. That's up to 5 of a block's 40, in Linden Hill. The
+  map counts them all the same. They could be moved, or left out of the count.
+- **Should the map be harder to lose?** Enter, Space and `q` leave it at once, so a pause that comes a
+  moment too late throws the result away. It could ignore keys for its first second.
+- **Should a flash that's still on a face at the finish count?** It wins nothing, since it hasn't
+  passed. It could be cheered as the parade ends.
 
 ## What must always hold
 1. Every beam leaves its panel as it would a mirror, given where the sun is.
@@ -21,8 +28,9 @@
 ## Other rules
 - Light that stays on a face for 0.3 s is a glare. A step of the march takes 0.35 s, so a beam has to
   be swept to win a cheer.
-- The cheer comes when the flash has passed, and its worth is reckoned at that moment. A flash that's
-  still on a face at the finish wins nothing.
+- The cheer comes when the flash has passed, and its worth is reckoned at that moment.
+- Light is traced 20 times a second. A sweep can skip a face that's more than about 14 tiles away,
+  and can stay long enough on a very near one to be a glare.
 - A squint ends after 2.5 s with no light. Nobody cheers during one, but they can afterward.
 - A beam never fades, so it can win a cheer from another block, which counts for that block.
 - A beam stops if its line enters any part of a tile that's taken. An exact diagonal goes past one
@@ -34,6 +42,8 @@
 - Only buildings cast shadows. A person stops a beam, but doesn't shade a panel, and the costume
   doesn't block its own beams.
 - The dancer has five lanes. She doesn't turn with the street at a corner.
-- The sun doesn't move during a parade. The city and the crowd are the same every time.
+- The game opens in the morning sun. The sun doesn't move during a parade.
+- The city and the crowd are the same every time.
 - Before the start she can rehearse, and nobody reacts.
-- Nothing is saved. A terminal that's smaller than 80 by 24 crops the picture.
+- Nothing is saved.
+- A terminal that's smaller than 80 by 24 crops the picture. Enlarging it shows the rest of the map.

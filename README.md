@@ -32,38 +32,38 @@ It's laid out for a UTF-8 terminal of at least 80 by 24, and a larger one shows 
 
 ## What's proved
 
-These hold for every pose and every place on the route. They don't rule out a panic.
+These hold for every pose and every place on the route. They don't rule out a panic. How long a
+glare, a squint and a dazzle last, and which key does what, is only tested.
 
 - A panel throws a beam just when it's out of the shadows and turned toward the sun, and the beam
   leaves at the angle at which the light came in. Where panels and shadows are is only tested.
 - A beam's path has no gaps and always ends. It stops at the first building, spectator or drummer on
   it, whatever they've seen or done, and it never slips between two that stand corner to corner. It
-  lights what stopped it. That the path is straight, and which of such a pair is lit, is only tested.
+  lights what stopped it. That the path is straight, and which corners it cuts, is only tested.
 - On each tick of the march, a spectator or a drummer is lit just when a beam ends on them.
 - Light on rested eyes is a flash. A spectator cheers when the first flash has passed, and at no
   other time. Light that lasts as long as a glare ends in a squint, which wears off with rest.
 - Once a spectator has cheered, no tick, sidestep or pause repeats or changes the cheer. Starting over
-  brings a fresh crowd, and which keys do that is only tested.
+  brings a fresh crowd.
 - Light dazzles the drummer that it reaches. The march keeps its full pace while no drummer is
   dazzled, is slower while one is, and moves forward at every tick until the end, when the map comes.
   That's counted in ticks. That they keep time with the clock is only tested.
 - A sidestep moves her at most one lane, to the side that was asked for, and changes nothing else.
-  Which key asks for which side is only tested.
 - The tally for the map gives each block just its own spectators' cheers, and loses none. Which block
   a spectator stands in, and the drawing of the map, are only tested.
 
 ## What's only tested
 
-- **The city.** Paths, reflections and the shadows along the whole route are compared with
-  floating-point geometry. So are the panels' places as she turns. The streets, the crowd and the
-  band are checked for where they stand.
+- **The city.** Reflections, what beams hit at every step, and the shadows along the whole route are
+  compared with floating-point geometry. So are the panels' places as she turns. The streets, the
+  crowd and the band are checked for where they stand.
 - **Whole parades.** A referee traces the light itself through parades that are danced at random, and
   checks every beam, every cheer and its worth, the pace and the tally. It takes the city, its
   shadows, the route, the panels' places and the lines of dots from the game.
 - **The picture.** Through a parade under each sun, about a hundred frames are read back a cell at a
   time, for beams, panels, walls, shadows and faces. The status row is checked on every tick.
 - **The map.** Its route is followed from start to finish, for each block's shade and name,
-  and the score under each name is checked.
+  and the score under each name is checked, on small terminals too.
 - **The keys,** including each arrow in every block.
 - **The balance.** Robot dancers check that careful dancing beats whirling, and that a pose that's
   held all the way wins nothing.
