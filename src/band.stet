@@ -47,7 +47,7 @@ pub fn Band.watch(edit self, lit: [Tile], step: Int) {
         == if lit.has(was.tile(step)) { dazzle_ticks } else { max(was.dazzled_for - 1, 0) }
   }
 
-  // However long a dazzle is set to last, light never goes unpunished.
+  // This one fails if a dazzle is set to last no time at all.
   claim every index, was in old @drummers {
     not lit.has(was.tile(step)) or @drummers[index].dazzled_for > 0
   }
