@@ -34,6 +34,11 @@ fn Game.screen(edit self) -> Text { @frame().text() }
 // The screen without its status row.
 fn Game.street(edit self) -> Text { @screen().lines()[1..].join("\n") }
 
+// The screen without its bottom row.
+fn Game.above_keys(edit self) -> List<List<tui.Run>> { @frame().runs()[..23] }
+
+fn Game.keys_offered(edit self) -> Text { @frame().runs()[23].map(run => run.text).join("").trim() }
+
 fn Game.press(edit self, keys: Str) {
   @session.send_keys(keys)
   _ = @screen()
@@ -263,6 +268,26 @@ test "marching again is a new visit, under the same sun" {
   game.press(each("\r", " "))
   expect game.app.stage == :rehearsing and game.app.parade.sun == :evening
   expect game.app.parade.crowd.people.all((_, person) => person.cheer is none)
+}
+
+test "a key that comes just after the finish doesn't throw the map away" {
+  var game = Game.new()
+  game.press("d")
+  game.finish()
+  map = game.above_keys()
+  game.wait(4)
+  game.press(" ")
+  expect game.above_keys() == map
+
+  game.wait(6)
+  game.press("\r")
+  expect game.keys_offered() == ""
+  game.wait(8)
+  game.press("q")
+  game.wait(12)
+  expect game.keys_offered() == "Enter march again   q quit"
+  game.wait(30)
+  expect game.above_keys() == map and not game.session.has_quit()
 }
 
 test "r starts over from a pause" {
