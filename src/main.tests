@@ -22,7 +22,7 @@ test "q quits, and the terminal is put back" {
 test "Ctrl-C isn't a success" {
   run_as_written()
   Stdin.after(1s, "\x03")
-  expect main() == 130
+  expect main() == 130 and Terminal.mode is :normal
 }
 
 test "the terminal is put back after SIGTERM" {

@@ -290,6 +290,39 @@ test "a key that comes just after the finish doesn't throw the map away" {
   expect game.above_keys() == map and not game.session.has_quit()
 }
 
+// Every ASCII key but Ctrl-C, and the arrows.
+fn keys_that_dont_interrupt() -> List<Text> {
+  ascii = List.filled_by(128, code => "{Char(u8(code))}").filter(key => key != "\x03")
+  ascii + [up, down, left, right]
+}
+
+test "no key does anything in the map's first second, then or later, after any parade" {
+  set_time_limit(120s)
+  var game = Game.at_title()
+  for _ in 0..2 {
+    game.press("\rd")
+    game.finish()
+    map = game.above_keys()
+
+    // These bring it to the last millisecond of that second.
+    for pause in [0ms, 1ms, 49ms, 150ms, 300ms, 400ms, 50ms, 49ms] {
+      game.session.advance(pause)
+      for key in keys_that_dont_interrupt() {
+        game.press(key)
+        expect game.above_keys() == map and not game.session.has_quit()
+      }
+
+      expect game.keys_offered() == ""
+    }
+
+    game.session.advance(1ms)
+    expect game.keys_offered() == "Enter march again   q quit"
+    game.wait(40)
+    expect game.above_keys() == map and not game.session.has_quit()
+    game.press("\r")
+  }
+}
+
 test "r starts over from a pause" {
   var game = Game.new()
   game.wait(7)
