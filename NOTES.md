@@ -10,8 +10,6 @@
 - **Should all 360 spectators be within reach?** About 20 always stand behind someone or something,
   and can't be lit from anywhere on the route. That's up to 5 of a block's 40, in Linden Hill. The
   map counts them all the same. They could be moved, or left out of the count.
-- **Should the map be harder to lose?** Enter, Space and `q` leave it at once, so a pause that comes a
-  moment too late throws the result away. It could ignore keys for its first second.
 - **Should a flash that's still on a face at the finish count?** It wins nothing, since it hasn't
   passed. It could be cheered as the parade ends.
 
@@ -24,6 +22,7 @@
 5. A passing flash gets a cheer. A steady glare gets a squint, and never a cheer.
 6. The march keeps a steady pace unless a drummer is dazzled, and it always reaches the end.
 7. The map at the end counts every cheer once, in the block where it was given.
+8. No key but Ctrl-C takes the map away in its first second.
 
 ## Other rules
 - Light that stays on a face for 0.3 s is a glare. A step of the march takes 0.35 s, so a beam has to
@@ -45,5 +44,8 @@
 - The game opens in the morning sun. The sun doesn't move during a parade.
 - The city and the crowd are the same every time.
 - Before the start she can rehearse, and nobody reacts.
+- In the map's first second, Enter, Space and `q` are dropped, and the bottom row doesn't offer them.
+  Ctrl-Z is dropped too, since it would take the map off the screen. Ctrl-C, signals and resizing
+  work throughout.
 - Nothing is saved.
 - A terminal that's smaller than 80 by 24 crops the picture. Enlarging it shows the rest of the map.

@@ -3,7 +3,8 @@ import ./city { Sun }
 import ./crowd { is_fresh, keeps_cheers }
 import ./parade { Parade }
 
-pub type Stage = rehearsing | marching | paused | finished
+// The map shows in the last two. While it's `just_finished`, the player can't leave it.
+pub type Stage = rehearsing | marching | paused | just_finished | finished
 
 pub type App { pub readonly stage: Stage = :rehearsing, pub parade: Parade }
 
@@ -26,7 +27,7 @@ pub fn App.tick(edit self) {
   // A march goes forward until it's over, and the map comes just then. Nothing else moves it.
   claim if old @stage is :marching {
     if @parade.is_over() {
-      @stage is :finished
+      @stage is :just_finished
     } else {
       @stage is :marching and @parade.progress > (old @parade).progress
     }
@@ -41,10 +42,18 @@ pub fn App.tick(edit self) {
     :rehearsing => @parade.pose.tick()
     :marching => {
       @parade.tick()
-      if @parade.is_over() { @stage = :finished }
+      if @parade.is_over() { @stage = :just_finished }
     }
-    :paused | :finished => {}
+    :paused | :just_finished | :finished => {}
   }
+}
+
+// Lets the player leave the map, which stays as it is until then.
+pub fn App.release_map(edit self) {
+  claim identical(@parade, old @parade)
+  claim @stage == if old @stage is :just_finished { :finished } else { old @stage }
+
+  if @stage is :just_finished { @stage = :finished }
 }
 
 // Goes on to whatever comes next. After the map, that's a new visit with a fresh crowd.
@@ -52,16 +61,18 @@ pub fn App.proceed(edit self) {
   // Pausing and carrying on can't give anyone a second cheer.
   claim old @stage is :finished or identical(@parade, old @parade)
 
-  // It always goes on, and never skips to the map.
+  // It never skips to the map, and always goes on, unless the map has only just appeared.
   claim match old @stage {
     :rehearsing | :paused => @stage is :marching
     :marching => @stage is :paused
+    :just_finished => @stage is :just_finished
     :finished => is_new_visit(self, (old @parade).sun)
   }
 
   match @stage {
     :rehearsing | :paused => @stage = :marching
     :marching => @stage = :paused
+    :just_finished => {}
     :finished => @restart()
   }
 }

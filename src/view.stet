@@ -7,6 +7,9 @@ import ./parade { Parade, tick_length }
 import ./street
 import ./title
 
+// A key that comes this soon after the finish was meant for the march, so it's dropped.
+const map_hold = 1s
+
 // This runs again after every key or timer, so the state only changes inside a handler.
 pub fn show(edit app: App) {
   if app.stage is :rehearsing | :marching {
@@ -14,12 +17,19 @@ pub fn show(edit app: App) {
     dance(edit app.parade)
   }
 
+  if app.stage is :just_finished {
+    if ui.after("map", map_hold) { app.release_map() }
+
+    // Unless the view takes Ctrl-Z, it suspends the game, and the map leaves the screen.
+    _ = ui.is_pressed(:char('z'), mods: :ctrl)
+  }
+
   if ui.is_pressed(:enter) or ui.is_pressed(:char(' ')) { app.proceed() }
   if app.stage is :rehearsing and is_typed('t') { app.choose_next_sun() }
   if app.stage is :paused and is_typed('r') { app.restart() }
 
   // q is next to a, so during the march it only pauses.
-  if is_typed('q') {
+  if app.stage is not :just_finished and is_typed('q') {
     if app.stage is :marching { app.proceed() } else { ui.quit() }
   }
 
@@ -30,12 +40,12 @@ fn draw(app: App) {
   parade = app.parade
   if app.stage is :rehearsing {
     ui.canvas(height: :fixed(title.rows), (edit frame) => title.draw(edit frame, parade.sun))
-  } else if app.stage is not :finished {
+  } else if app.stage is :marching | :paused {
     ui.canvas(height: :fixed(1), (edit frame) => dashboard.draw_status(edit frame, parade))
   }
 
   ui.canvas((edit frame) => {
-    if app.stage is :finished {
+    if app.stage is :just_finished | :finished {
       finale.draw(edit frame, parade)
     } else {
       street.draw(edit frame, parade)
@@ -50,6 +60,7 @@ fn draw(app: App) {
       ("r", "start over"),
       ("q", "quit"),
     ])
+    :just_finished => dashboard.clear(edit frame)
     :finished => dashboard.draw_menu(edit frame, "", [("Enter", "march again"), ("q", "quit")])
   })
 }

@@ -174,6 +174,12 @@ fn Game.finish(edit self) {
   while @app.stage is :marching { @app.tick() }
 }
 
+// Shows the map until it offers its keys.
+fn Game.wait_on_map(edit self) {
+  _ = @screen()
+  @wait(20)
+}
+
 test "the route ends with a map that has each block's own applause under its name" {
   var game = Game.new()
   game.press("d")
@@ -203,6 +209,7 @@ test "a parade that dazzled nobody is on time" {
 test "every cell has its own background, so a light terminal can show the game" {
   var game = Game.new()
   if each(false, true) { game.finish() }
+  if each(false, true) { game.wait_on_map() }
   for row in game.frame().runs() {
     expect row.sum(run => run.text.char_count()) == 80
       and row.all(run => run.style.background != :usual)
@@ -265,6 +272,7 @@ test "marching again is a new visit, under the same sun" {
   game.press("t\rd")
   game.finish()
   expect game.app.parade.crowd.applause() > 0
+  game.wait_on_map()
   game.press(each("\r", " "))
   expect game.app.stage == :rehearsing and game.app.parade.sun == :evening
   expect game.app.parade.crowd.people.all((_, person) => person.cheer is none)
@@ -336,6 +344,7 @@ test "r does nothing at the title or on the map" {
   expect game.app.parade.pose.is_left_open
   game.press("\r")
   game.finish()
+  game.wait_on_map()
   game.press("r")
   expect game.app.stage == :finished
 }
@@ -350,6 +359,7 @@ test "the title, the street and the pause can be drawn at any size" (columns: u8
 test "the map can be drawn at any size" {
   var game = Game.new()
   game.finish()
+  if each(false, true) { game.wait_on_map() }
   for columns in [0, 1, 17, 40, 79, 81, 255] {
     for rows in [0, 1, 2, 9, 15, 23, 255] {
       game.session.resize((columns, rows))
