@@ -162,6 +162,37 @@ test "a dazzled drummer is shown and reported" {
     and game.screen().contains("Cheer +1  Groove ♪······  1 drummer dazzled!")
 }
 
+// She takes two sidesteps under the evening sun, sets off, and holds her pose.
+fn Game.in_outside_lane(arrow: Str) -> Game {
+  var game = Game.at_title()
+  game.press("t{arrow}{arrow}\r")
+  game
+}
+
+// Marches until this long after Enter, without drawing each tick, and returns the status row.
+fn Game.status_at(edit self, time: Duration) -> Text {
+  while tick_length * @app.parade.ticks < time { @app.tick() }
+  @screen().lines()[0]
+}
+
+test "the cape doesn't dazzle a drummer by brushing against him" {
+  var game = Game.in_outside_lane(down)
+  expect game.status_at(63.1s).ends_with("Groove ♪♪♪♪♪♪·  ◆◆ 2 beams")
+  expect game.app.parade.step() == 5 * 32 + 3 and game.street().count("◆") == 2
+  expect not game.screen().contains("@@")
+  expect game.status_at(63.45s).ends_with("◆◆◆ 3 beams")
+  expect game.status_at(63.8s).contains("Groove ♪♪♪♪♪♪♪")
+}
+
+test "a panel that a drummer has covered can dazzle once it's clear" {
+  var game = Game.in_outside_lane(up)
+  expect game.status_at(23.45s).ends_with("Groove ♪♪♪♪♪♪♪  ◆◆ 2 beams")
+  expect game.app.parade.step() == 2 * 32 + 3 and game.street().count("◆") == 2
+  expect not game.screen().contains("@@")
+  expect game.status_at(24.15s).ends_with("Groove ♪······  1 drummer dazzled!")
+  expect game.app.parade.step() == 2 * 32 + 5 and game.screen().count("@@") == 1
+}
+
 test "the sun is marked where its light comes from, and the player is told to face it" {
   var game = Game.new()
   expect game.row_of("☼ sun") == 22
