@@ -29,9 +29,10 @@ fn Scene.is_pinched(self, from: Tile, to: Tile) -> Bool {
 }
 
 pub fn Scene.beam_from(self, mirror: Mirror) -> Beam? {
-  // A panel throws a beam just when it's out of the shadows and turned toward the sun.
+  // A panel throws a beam just when it's sunlit, clear of the band and turned toward the sun.
   claim (result is not none)
     == (not city.is_in_shadow(@sun, mirror.at.tile())
+      and not is_covered(self, mirror)
       and reflect(@sun.bearing, mirror.facing) is not none)
 
   claim if result is some(beam) { beam.mirror == mirror and is_true_beam(self, beam) }
@@ -74,6 +75,11 @@ spec fn is_solid(scene: Scene, tile: Tile) -> Bool {
   city.ground(tile) is :building(_)
     or scene.crowd.people.get(tile) is not none
     or any drummer in scene.drummers { drummer == tile }
+}
+
+// A drummer covers any panel that's on their own tile.
+pub spec fn is_covered(scene: Scene, mirror: Mirror) -> Bool {
+  any drummer in scene.drummers { drummer == mirror.at.tile() }
 }
 
 // Whether there's a way from one tile to the next that only crosses edges, and not a corner.
@@ -119,10 +125,11 @@ spec fn lights_obstacle(scene: Scene, beam: Beam) -> Bool {
     }
 }
 
-// The beam comes from a sunlit panel, follows from the sun and that panel's angle, and stops at the
-// first thing that it hits.
+// The beam comes from a sunlit panel that's clear of the band, follows from the sun and that
+// panel's angle, and stops at the first thing that it hits.
 pub spec fn is_true_beam(scene: Scene, beam: Beam) -> Bool {
   not city.is_in_shadow(scene.sun, beam.mirror.at.tile())
+    and not is_covered(scene, beam.mirror)
     and reflect(scene.sun.bearing, beam.mirror.facing) == some(beam.bearing)
     and lights_obstacle(scene, beam)
     and every distance in 0..beam.length { gets_to(scene, beam.mirror.at, beam.bearing, distance) }

@@ -67,9 +67,10 @@ pub fn Parade.beams(self) -> List<Beam> {
     @mirrors().has(beam.mirror) and light.is_true_beam(@scene(), beam)
   }
 
-  // No panel that catches the sun goes without its beam.
+  // No panel that catches the sun goes without its beam, unless a drummer covers it.
   claim every mirror in @mirrors() {
     city.is_in_shadow(@sun, mirror.at.tile())
+      or light.is_covered(@scene(), mirror)
       or geometry.reflect(@sun.bearing, mirror.facing) is none
       or any beam in result { beam.mirror == mirror }
   }
@@ -126,6 +127,15 @@ pub fn Parade.tick(edit self) {
       @band.drummers[index].dazzled_for
         == if is_lit { band.dazzle_ticks } else { max(was.dazzled_for - 1, 0) }
     }
+  }
+
+  // A touch never dazzles. It takes a beam that crosses to the drummer from a tile with none on it.
+  claim every index, was in (old @band).drummers {
+    @band.drummers[index].dazzled_for <= was.dazzled_for
+      or any beam in beams_in_tick(old self, self) {
+        beam.end.tile() == was.tile(@step())
+          and (old @band).drummers.all(drummer => drummer.tile(@step()) != beam.mirror.at.tile())
+      }
   }
 
   // After the finish, nothing changes what the map shows.

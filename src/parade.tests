@@ -68,13 +68,45 @@ test "no panel is ever inside a wall or a spectator" {
   }
 }
 
-test "on the inside of a corner an arm can reach a drummer, who takes that panel's light" {
+test "on the inside of a corner an arm can reach a drummer, who covers that panel" {
   pose = Pose { facing: 340, is_left_open: true, is_right_open: true }
   var parade = Parade { ..parade_at(67), sun: :morning, lane: -2, pose }
-  beam = parade.beams().first_where(beam => beam.length == 0) else panic("an arm reaches the band")
-  expect beam.mirror.at.tile() == parade.band.tiles(67)[0] and beam.end == beam.mirror.at
+  drummer = parade.band.tiles(67)[0]
+  expect parade.mirrors().any(mirror => mirror.at.tile() == drummer)
+  expect parade.beams().all(beam => beam.mirror.at.tile() != drummer)
   parade.tick()
-  expect parade.band.drummers[0].is_dazzled()
+  expect not parade.band.drummers[0].is_dazzled()
+}
+
+test "wherever a panel touches the band, it's dark, and only the other panels' beams dazzle" {
+  set_time_limit(120s)
+  start = Parade.new(each(Sun.all))
+  var darkened = 0
+  for step in 0..route.last_step {
+    drummers = start.band.tiles(step)
+    for lane in -2..=2 {
+      for facing in 0..360 {
+        pose = Pose { facing, is_left_open: true, is_right_open: true }
+        mirrors = pose.mirrors(route.place(step, lane))
+        if not mirrors.any(mirror => drummers.has(mirror.at.tile())) { continue }
+
+        // These would shine if the band weren't there.
+        open_street = Scene { sun: start.sun, crowd: start.crowd, drummers: [] }
+        sunlit = mirrors.filter(mirror => open_street.beam_from(mirror) is not none)
+
+        var parade = Parade { ..start, progress: step * progress_per_step, lane, pose }
+        parade.tick()
+        beams = parade.beams()
+        expect beams.map(beam => beam.mirror)
+          == sunlit.filter(mirror => not drummers.has(mirror.at.tile()))
+        expect parade.band.drummers.map(drummer => drummer.is_dazzled())
+          == drummers.map(tile => beams.any(beam => beam.length > 0 and beam.target() == tile))
+        darkened += sunlit.size - beams.size
+      }
+    }
+  }
+
+  expect darkened > 100
 }
 
 test "the cape can reach a drummer too, but only for one step of a corner, in the inside lane" {

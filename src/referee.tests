@@ -72,6 +72,7 @@ fn Referee.groove(self, now: Int) -> Int {
 fn Referee.follow_light(self, mirror: Mirror, drummers: [Tile]) -> Tile? {
   is_facing_sun = F64(mirror.facing - @sun.bearing).to_radians().cos() > 0.001
   if not is_facing_sun or city.is_in_shadow(@sun, mirror.at.tile()) { return none }
+  if drummers.has(mirror.at.tile()) { return none }
 
   bearing = (2 * mirror.facing - @sun.bearing).floor_mod(360)
   var last = mirror.at
