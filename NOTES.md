@@ -3,10 +3,6 @@
 ## Open questions
 - **What is a "visit of the parade"?** The route passes each block once, so a visit is taken to be
   one whole parade. Marching again is a new visit, and everyone can cheer again.
-- **Should a panel that touches a drummer dazzle them, even if it points away?** Today it does, and no
-  beam is drawn. It can happen from two to four steps after each corner, in the two inside lanes. In
-  the innermost, the cape can do it with both arms closed. Marching the band further back would end
-  it, but would also make the band easier to miss everywhere else.
 - **Should all 360 spectators be within reach?** About 20 always stand behind someone or something,
   and can't be lit from anywhere on the route. That's up to 5 of a block's 40, in Linden Hill. The
   map counts them all the same. They could be moved, or left out of the count.
@@ -23,6 +19,7 @@
 6. The march keeps a steady pace unless a drummer is dazzled, and it always reaches the end.
 7. The map at the end counts every cheer once, in the block where it was given.
 8. No key but Ctrl-C takes the map away in its first second.
+9. A drummer is dazzled only by a beam from a panel that's clear of the band.
 
 ## Other rules
 - Light that stays on a face for 0.3 s is a glare. A step of the march takes 0.35 s, so a beam has to
@@ -36,6 +33,10 @@
   corner that it only touches, but stops between two, and lights the one to its east or west.
 - The whole band is five drummers. Each stays dazzled for 2.5 s after the last touch of light, and
   takes an eighth off the pace meanwhile.
+- A drummer covers any panel that's on their tile, which can happen in the inside lanes just after a
+  corner. A covered panel throws no light, whichever way it points, so it dazzles nobody, isn't drawn
+  as lit and doesn't count as a beam in the air. It shines again as soon as it's clear. That's the
+  only exception to the rule that a sunlit panel, turned toward the sun, throws a beam.
 - Once every drummer can see, the groove climbs by one each 1.5 s.
 - A whole tile is in shadow or in the sun, as its middle is, and so is any panel over it.
 - Only buildings cast shadows. A person stops a beam, but doesn't shade a panel, and the costume

@@ -40,7 +40,7 @@ pub fn Scene.beam_from(self, mirror: Mirror) -> Beam? {
   // Every beam hits something, so the game can't hang on one.
   claim terminates
 
-  if city.is_in_shadow(@sun, mirror.at.tile()) { return none }
+  if city.is_in_shadow(@sun, mirror.at.tile()) or @drummers.has(mirror.at.tile()) { return none }
   bearing = try reflect(@sun.bearing, mirror.facing)
 
   var length: Size = 0, last = mirror.at

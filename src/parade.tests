@@ -69,13 +69,15 @@ test "no panel is ever inside a wall or a spectator" {
 }
 
 test "on the inside of a corner an arm can reach a drummer, who covers that panel" {
-  pose = Pose { facing: 340, is_left_open: true, is_right_open: true }
+  // At 340 degrees a beam from the cape, which is clear of him, reaches him too.
+  (facing, is_hit) = each((330, false), (340, true))
+  pose = Pose { facing, is_left_open: true, is_right_open: true }
   var parade = Parade { ..parade_at(67), sun: :morning, lane: -2, pose }
   drummer = parade.band.tiles(67)[0]
   expect parade.mirrors().any(mirror => mirror.at.tile() == drummer)
   expect parade.beams().all(beam => beam.mirror.at.tile() != drummer)
   parade.tick()
-  expect not parade.band.drummers[0].is_dazzled()
+  expect parade.band.drummers[0].is_dazzled() == is_hit
 }
 
 test "wherever a panel touches the band, it's dark, and only the other panels' beams dazzle" {
