@@ -220,3 +220,30 @@ test "she starts in the light, and can open both arms without dazzling anyone" {
   for _ in 0..40 { parade.tick() }
   expect parade.band.groove() == 7
 }
+
+// Tries every step, every lane and every facing that a spin can bring her to, with both arms open,
+// and calls `visit` for each beam.
+fn try_every_pose(sun: Sun, visit: fn(Parade, Beam)) {
+  var parade = Parade.new(sun)
+  parade.pose = Pose { ..parade.pose, spin: :clockwise, is_left_open: true, is_right_open: true }
+  opening = parade.pose.facing
+  for step in 0..=route.last_step {
+    parade.progress = step * progress_per_step
+    for lane in -2..=2 {
+      parade.lane = lane
+      loop {
+        for beam in parade.beams() { visit(parade, beam) }
+        parade.pose.tick()
+        if parade.pose.facing == opening { break }
+      }
+    }
+  }
+}
+
+test "all forty spectators in Linden Hill can be lit in the morning" {
+  set_time_limit(120s)
+  var lit = Set<Tile>()
+  try_every_pose(:morning, (_, beam) => { lit.add(beam.target()) })
+  people = Crowd.new().people
+  expect people.keys().filter(tile => people[tile].block == :linden and not lit.has(tile)) == []
+}
