@@ -1,3 +1,5 @@
+import ./costume { Spin }
+
 type Step = Int where 0 <= it <= route.last_step
 
 // The cape is square on to the midday sun.
@@ -240,10 +242,32 @@ fn try_every_pose(sun: Sun, visit: fn(Parade, Beam)) {
   }
 }
 
-test "all forty spectators in Linden Hill can be lit in the morning" {
+// Whether this spectator cheers if she spins on through her present pose, one way or the other.
+fn can_win(parade: Parade, face: Tile) -> Bool {
+  [Spin.clockwise, Spin.counterclockwise].any(spin => {
+    var future = copy parade
+    future.pose.spin = spin
+    future.pose.facing = turned(parade.pose.facing, -spin.degrees_per_tick)
+    for _ in 0..spectator.glare_ticks { future.tick() }
+    future.crowd.people[face].cheer is not none
+  })
+}
+
+test "under every sun, all forty spectators in every block can be lit, and won" {
   set_time_limit(120s)
-  var lit = Set<Tile>()
-  try_every_pose(:morning, (_, beam) => { lit.add(beam.target()) })
+  var won = Set<Tile>()
+  try_every_pose(each(Sun.all), (parade, beam) => {
+    face = beam.target()
+    if parade.crowd.people.has(face) and not won.has(face) and can_win(parade, face) {
+      won.add(face)
+    }
+  })
+
   people = Crowd.new().people
-  expect people.keys().filter(tile => people[tile].block == :linden and not lit.has(tile)) == []
+  expect people.keys().filter(tile => not won.has(tile)) == []
+  expect route.Block.all.all(block => won.count(tile => people[tile].block == block) == 40)
+}
+
+test "the crowd is the same in every parade, and under every sun" {
+  expect Parade.new(each(Sun.all)).crowd.people == Parade.new(:morning).crowd.people
 }
