@@ -3,9 +3,6 @@
 ## Open questions
 - **What is a "visit of the parade"?** The route passes each block once, so a visit is taken to be
   one whole parade. Marching again is a new visit, and everyone can cheer again.
-- **Should all 360 spectators be within reach?** About 20 always stand behind someone or something,
-  and can't be lit from anywhere on the route. That's up to 5 of a block's 40, in Linden Hill. The
-  map counts them all the same. They could be moved, or left out of the count.
 - **Should a flash that's still on a face at the finish count?** It wins nothing, since it hasn't
   passed. It could be cheered as the parade ends.
 
@@ -20,6 +17,8 @@
 7. The map at the end counts every cheer once, in the block where it was given.
 8. No key but Ctrl-C takes the map away in its first second.
 9. A drummer is dazzled only by a beam from a panel that's clear of the band.
+10. Under every sun, each of the 360 spectators can be lit, from some place on the route and in some
+    pose that the keys can give her.
 
 ## Other rules
 - Light that stays on a face for 0.3 s is a glare. A step of the march takes 0.35 s, so a beam has to
@@ -43,7 +42,8 @@
   doesn't block its own beams.
 - The dancer has five lanes. She doesn't turn with the street at a corner.
 - The game opens in the morning sun. The sun doesn't move during a parade.
-- The city and the crowd are the same every time.
+- The city and the crowd are the same in every parade and under every sun. Each block has 40
+  spectators, on its own sidewalks.
 - Before the start she can rehearse, and nobody reacts.
 - In the map's first second, Enter, Space and `q` are dropped, and the bottom row doesn't offer them.
   Ctrl-Z is dropped too, since it would take the map off the screen. Ctrl-C, signals and resizing

@@ -33,8 +33,40 @@ pub fn Crowd.new() -> Crowd {
     for tile in rng.sample(free, spectators_per_block) { people[tile] = Spectator.new(block) }
   }
 
+  for (hidden, in_view) in moves_into_view {
+    person = people.swap_remove(hidden) else panic("the draw puts someone there")
+    people[in_view] = person
+  }
+
   Crowd { people }
 }
+
+// The draw leaves a few people where no beam can reach them, under one sun or all three. Each moves
+// to free standing room in the same block, where they hide nobody else. Finding such places takes
+// millions of beams, so they're listed here, and src/parade.tests checks that everyone can be won.
+const moves_into_view = [
+  (Tile { x: 21, y: 71 }, Tile { x: 17, y: 69 }),
+  (Tile { x: 19, y: 71 }, Tile { x: 15, y: 71 }),
+  (Tile { x: 45, y: 57 }, Tile { x: 43, y: 59 }),
+  (Tile { x: 53, y: 71 }, Tile { x: 55, y: 71 }),
+  (Tile { x: 49, y: 57 }, Tile { x: 54, y: 58 }),
+  (Tile { x: 57, y: 39 }, Tile { x: 69, y: 43 }),
+  (Tile { x: 57, y: 49 }, Tile { x: 59, y: 53 }),
+  (Tile { x: 57, y: 47 }, Tile { x: 69, y: 55 }),
+  (Tile { x: 57, y: 41 }, Tile { x: 71, y: 53 }),
+  (Tile { x: 53, y: 39 }, Tile { x: 49, y: 37 }),
+  (Tile { x: 25, y: 23 }, Tile { x: 25, y: 21 }),
+  (Tile { x: 39, y: 15 }, Tile { x: 38, y: 10 }),
+  (Tile { x: 39, y: 21 }, Tile { x: 39, y: 23 }),
+  (Tile { x: 39, y: 19 }, Tile { x: 37, y: 23 }),
+  (Tile { x: 39, y: 17 }, Tile { x: 27, y: 17 }),
+  (Tile { x: 51, y: 7 }, Tile { x: 57, y: 7 }),
+  (Tile { x: 55, y: -7 }, Tile { x: 53, y: -5 }),
+  (Tile { x: 89, y: 15 }, Tile { x: 91, y: 25 }),
+  (Tile { x: 89, y: 23 }, Tile { x: 101, y: 25 }),
+  (Tile { x: 103, y: 17 }, Tile { x: 103, y: 9 }),
+  (Tile { x: 103, y: 19 }, Tile { x: 103, y: 27 }),
+]
 
 // Every other tile of a block's two sidewalks, which leaves room to wave.
 fn standing_room(block: Block) -> List<Tile> {

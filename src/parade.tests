@@ -153,9 +153,9 @@ test "a shadow takes the beams, and an open arm can reach out of it" {
 }
 
 test "a beam doesn't slip between two spectators who stand corner to corner" {
-  var parade = Parade { ..parade_at(12), lane: 1, pose: Pose { facing: 330 } }
-  (pair, behind) = ([Tile { x: 43, y: 57 }, Tile { x: 44, y: 58 }], Tile { x: 45, y: 57 })
-  expect parade.beams().first_where(beam => beam.bearing == 75)?.target() == pair[0]
+  var parade = Parade { ..parade_at(10), lane: 1, pose: Pose { facing: 28 } }
+  (pair, behind) = ([Tile { x: 9, y: 69 }, Tile { x: 10, y: 70 }], Tile { x: 9, y: 71 })
+  expect parade.beams().first_where(beam => beam.bearing == 191)?.target() == pair[0]
 
   parade.tick()
   expect pair.map(tile => parade.crowd.people[tile].eyes) == [:flashed(1), :watching]
