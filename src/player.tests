@@ -2,6 +2,9 @@
 import extra/tui
 import server/scenarios { HostProcess, start_command, wait }
 import ./main
+import ./parade { Parade }
+import ./street
+import ./title
 
 // The running game, and what its terminal shows after the first `bytes_shown` of its output.
 type Player { game: HostProcess, pane: tui.Pane = tui.Pane.new(80, 24, 0), bytes_shown: Size = 0 }
@@ -42,6 +45,19 @@ fn Player.march_to_map(edit self) {
   @resize(80, 24)
   wait(25ms)
   expect @screen().contains("APPLAUSE BY BLOCK")
+}
+
+test "the game opens in the morning sun" with scenarios {
+  scenarios.run(main.main, autostart: false, () => {
+    var player = Player.new()
+    expect player.frame().runs()[8].filter(run => run.style.reverse).map(run => run.text)
+      == [" morning "]
+
+    // The shadows, the beams and the sun's label all show in the text.
+    var morning = tui.Frame.new((80, 23 - title.rows))
+    street.draw(edit morning, Parade.new(:morning))
+    expect player.screen().lines()[title.rows..23] == morning.text().lines()
+  })
 }
 
 test "late keys leave the map on the terminal, and work once they're offered" with scenarios {
