@@ -1,11 +1,5 @@
 # Notes
 
-## Open questions
-- **What is a "visit of the parade"?** The route passes each block once, so a visit is taken to be
-  one whole parade. Marching again is a new visit, and everyone can cheer again.
-- **Should a flash that's still on a face at the finish count?** It wins nothing, since it hasn't
-  passed. It could be cheered as the parade ends.
-
 ## What must always hold
 1. Every beam leaves its panel as it would a mirror, given where the sun is.
 2. A beam stops at the first thing it hits, and nobody behind that is lit. There's no gap between two
@@ -21,9 +15,11 @@
     pose that the keys can give her.
 
 ## Other rules
+- A visit is one whole parade. Marching again is a new visit, and everyone can cheer again.
 - Light that stays on a face for 0.3 s is a glare. A step of the march takes 0.35 s, so a beam has to
   be swept to win a cheer.
 - The cheer comes when the flash has passed, and its worth is reckoned at that moment.
+- A flash that's still on a face at the finish wins nothing, since it hasn't passed.
 - Light is traced 20 times a second. A sweep can skip a face that's more than about 14 tiles away,
   and can stay long enough on a very near one to be a glare.
 - A squint ends after 2.5 s with no light. Nobody cheers during one, but they can afterward.

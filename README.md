@@ -22,12 +22,14 @@ It's laid out for a UTF-8 terminal of at least 80 by 24, and a larger one shows 
 | `r` | In a pause, start over |
 | `q` | Quit. During the march, the first press only pauses |
 
+The map ignores Enter, Space and `q` for its first second, so a late key can't throw it away.
+
 - A flash that passes over a spectator `oo` wins a cheer `^^`, once in each parade. Light that stays
   gets a squint `><`, so rock the cape back and forth.
 - A cheer is worth one for each beam in the air, up to 7, but never more than the band's groove `♪`.
 - Any light dazzles a drummer `@@`. That slows the march and drops the groove to 1.
 - A panel `◆` goes dark `◇` in a building's shadow, or when it's turned from the sun. A sidestep or
-  an open arm may still reach the light.
+  an open arm may still reach the light. On the inside of a corner, a drummer can cover a panel too.
 - Watch the arrows on the road. At a corner the sun stays put, and the band swings round.
 
 ## What's proved
@@ -35,8 +37,9 @@ It's laid out for a UTF-8 terminal of at least 80 by 24, and a larger one shows 
 These hold for every pose and every place on the route. They don't rule out a panic. How long a
 glare, a squint and a dazzle last, and which key does what, is only tested.
 
-- A panel throws a beam just when it's out of the shadows and turned toward the sun, and the beam
-  leaves at the angle at which the light came in. Where panels and shadows are is only tested.
+- A panel throws a beam just when it's out of the shadows, turned toward the sun and not on a
+  drummer's tile, and the beam leaves at the angle at which the light came in. Where panels, drummers
+  and shadows are is only tested.
 - A beam's path has no gaps and always ends. It stops at the first building, spectator or drummer on
   it, whatever they've seen or done, and it never slips between two that stand corner to corner. It
   lights what stopped it. That the path is straight, and which corners it cuts, is only tested.
@@ -45,9 +48,13 @@ glare, a squint and a dazzle last, and which key does what, is only tested.
   other time. Light that lasts as long as a glare ends in a squint, which wears off with rest.
 - Once a spectator has cheered, no tick, sidestep or pause repeats or changes the cheer. Starting over
   brings a fresh crowd.
-- Light dazzles the drummer that it reaches. The march keeps its full pace while no drummer is
-  dazzled, is slower while one is, and moves forward at every tick until the end, when the map comes.
-  That's counted in ticks. That they keep time with the clock is only tested.
+- Light dazzles the drummer that it reaches, and a drummer is dazzled only by a beam from a panel
+  that's clear of the band.
+- The march keeps its full pace while no drummer is dazzled, is slower while one is, and moves
+  forward at every tick until the end, when the map comes. That's counted in ticks. That they keep
+  time with the clock is only tested.
+- The map is held when it comes, and marching again does nothing until it's released. That the hold
+  lasts a second, and that quitting waits for it too, is only tested.
 - A sidestep moves her at most one lane, to the side that was asked for, and changes nothing else.
 - The tally for the map gives each block just its own spectators' cheers, and loses none. Which block
   a spectator stands in, and the drawing of the map, are only tested.
@@ -57,6 +64,8 @@ glare, a squint and a dazzle last, and which key does what, is only tested.
 - **The city.** Reflections, what beams hit at every step, and the shadows along the whole route are
   compared with floating-point geometry. So are the panels' places as she turns. The streets, the
   crowd and the band are checked for where they stand.
+- **Everyone is within reach.** Under each sun, every step, lane and facing is tried, and each of the
+  360 spectators has to be lit by one of them, and cheer.
 - **Whole parades.** A referee traces the light itself through parades that are danced at random, and
   checks every beam, every cheer and its worth, the pace and the tally. It takes the city, its
   shadows, the route, the panels' places and the lines of dots from the game.
@@ -64,7 +73,9 @@ glare, a squint and a dazzle last, and which key does what, is only tested.
   time, for beams, panels, walls, shadows and faces. The status row is checked on every tick.
 - **The map.** Its route is followed from start to finish, for each block's shade and name,
   and the score under each name is checked, on small terminals too.
-- **The keys,** including each arrow in every block.
+- **The keys,** including each arrow in every block, and every ASCII key in the map's first second.
+  The whole program runs on a simulated terminal, for the sun that it opens with, and for late keys,
+  Ctrl-C, Ctrl-Z and a signal on the map.
 - **The balance.** Robot dancers check that careful dancing beats whirling, and that a pose that's
   held all the way wins nothing.
 
