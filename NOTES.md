@@ -13,6 +13,12 @@
 9. A drummer is dazzled only by a beam from a panel that's clear of the band.
 10. Under every sun, each of the 360 spectators can be lit, from some place on the route and in some
     pose that the keys can give her.
+11. A ribbon is won only by its own part's flash on the judge of the block that she's in, and never
+    changes once she has left that block.
+12. All 27 ribbons can be won under each sun.
+13. A saved record is never lowered or lost, even by a second game, a failed save or a kill.
+14. A file that isn't a record book is left untouched, and only a record that was saved is announced.
+15. The contest changes nothing about a dance's beams, cheers, applause or pace.
 
 ## Other rules
 - A visit is one whole parade. Marching again is a new visit, and everyone can cheer again.
@@ -44,5 +50,19 @@
 - In the map's first second, Enter, Space and `q` are dropped, and the bottom row doesn't offer them.
   Ctrl-Z is dropped too, since it would take the map off the screen. Ctrl-C, signals and resizing
   work throughout.
-- Nothing is saved.
+- In the order of the route, the judges are the spectators at (17, 69), (53, 59), (69, 47), (45, 37),
+  (27, 17), (49, -5), (79, 5), (101, 23) and (91, 49), under every sun.
+- Only the moment when a flash passes decides a ribbon. The flash may have begun before she entered
+  the block, or while a drummer was dazzled. A dazzle on that very tick spoils it.
+- The tick that takes her into a block belongs to that block. The tick that takes her to the finish
+  belongs to the last one, so it can still win or lose ribbons there, as it can win a cheer.
+- A ribbon that's won or lost is announced for 2 s, or until the next one is.
+- The title reads the book whenever it appears, and whenever the sun is changed.
+- A parade that breaks no record writes nothing, so it has no save that can fail.
+- A save waits up to 3 s for another game's save, and then fails. The map's first second begins after
+  the save.
+- When a save fails, the map shows the records as they were. That parade isn't saved later.
+- The game makes no folder for the book. With no home folder and no `--records`, the title says so too.
+- A book has both records for all three suns, and nothing else. A folder, a pipe, a device such as
+  /dev/null, or a file of over 64 KB isn't one.
 - A terminal that's smaller than 80 by 24 crops the picture. Enlarging it shows the rest of the map.
