@@ -28,7 +28,7 @@ pub fn clear(edit frame: Frame) {
 }
 
 pub fn draw_status(edit frame: Frame, parade: Parade) {
-  block = route.block_at(parade.step())
+  block = parade.block()
   groove = parade.band.groove()
   clear(edit frame)
   write(edit frame, 1, 0, [
@@ -63,7 +63,7 @@ fn advice(parade: Parade) -> Run {
 
 pub fn draw_keys(edit frame: Frame, parade: Parade, way_out: Str) {
   pose = parade.pose
-  arrows = if route.block_at(parade.step()).heading is :east | :west { "↑↓" } else { "←→" }
+  arrows = if parade.block().heading is :east | :west { "↑↓" } else { "←→" }
   clear(edit frame)
   write(edit frame, 0, 0, [
     choice("a ↺", palette.paper, is_on: pose.spin == :counterclockwise),

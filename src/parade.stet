@@ -1,11 +1,12 @@
 // One visit of the parade, which goes forward a tick at a time.
 import ./band { Band }
 import ./city { Sun }
+import ./contest { Contest }
 import ./costume { Mirror, Pose }
 import ./crowd { Crowd, is_fresh, keeps_cheers }
 import ./geometry { Bearing, Tile, turned }
 import ./light { Beam, Scene }
-import ./route { Heading, Lane }
+import ./route { Block, Heading, Lane }
 import ./spectator { Cheer, reacts }
 
 pub const tick_length = 50ms
@@ -23,6 +24,7 @@ pub type Parade {
   pub pose: Pose,
   pub readonly crowd: Crowd,
   pub readonly band: Band,
+  pub readonly contest: Contest,
 }
   claim 0 <= @progress <= finish_line
 
@@ -32,7 +34,13 @@ pub type Parade {
 pub fn Parade.new(sun: Sun) -> Parade {
   claim result.sun == sun and result.progress == 0 and is_fresh(result.crowd)
 
-  Parade { sun, pose: Pose { facing: opening_facing(sun) }, crowd: Crowd.new(), band: Band.new() }
+  Parade {
+    sun,
+    pose: Pose { facing: opening_facing(sun) },
+    crowd: Crowd.new(),
+    band: Band.new(),
+    contest: Contest.new(),
+  }
 }
 
 // The middle of the cape starts by throwing its beam ahead and to the right, so that she can open
@@ -44,6 +52,8 @@ fn opening_facing(sun: Sun) -> Bearing {
 
 // The dancer's place on the route.
 pub fn Parade.step(self) -> Int { @progress / progress_per_step }
+
+pub fn Parade.block(self) -> Block { route.block_at(@step()) }
 
 pub fn Parade.dancer_tile(self) -> Tile { route.place(@step(), @lane) }
 
@@ -146,9 +156,11 @@ pub fn Parade.tick(edit self) {
   @progress = min(@progress + @pace(), finish_line)
   @pose.tick()
 
-  lit = @beams().map(beam => beam.target())
+  beams = @beams()
+  lit = beams.map(beam => beam.target())
   @band.watch(lit, @step())
   @crowd.watch(lit, Cheer { applause: @cheer_worth(lit.size), tick: @ticks })
+  @contest.watch(beams, @crowd, @block(), is_band_dazzled: @band.dazzled_count() > 0)
 }
 
 // A tick's light is traced once everyone has moved, and before anyone has reacted to it.

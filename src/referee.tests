@@ -1,10 +1,12 @@
 // A referee watches whole parades, danced at random, and works out from the rules in plain words
-// where the light should have gone, who should have cheered and how far the march should have got.
+// where the light should have gone, who should have cheered, which ribbons she should hold and how
+// far the march should have got.
 import ./city { Sun }
-import ./costume { Mirror, Pose, Spin }
+import ./contest
+import ./costume { Mirror, Part, Pose, Spin }
 import ./geometry { Dot, Tile }
 import ./parade { Parade }
-import ./route { Heading }
+import ./route { Block, Heading }
 import ./tally { Tally }
 
 type Move = spin(Spin) | step(Heading) | left_arm | right_arm
@@ -21,8 +23,8 @@ fn perform(edit parade: Parade, move: Move) {
   }
 }
 
-// An unbroken run of ticks with light on one face.
-data Spell { first: Int, last: Int }
+// An unbroken run of ticks with light on one face, and the parts that threw it.
+data Spell { first: Int, last: Int, parts: Set<Part> = Set() }
 
 type Referee {
   sun: Sun,
@@ -34,6 +36,7 @@ type Referee {
   // What a cheer would be worth on each tick.
   worth: Map<Int, Int> = Map(),
   progress: Int = 0,
+  ribbons: Set<(Block, Part)> = Set(),
 }
 
 // How many steps behind the dancer each drummer is, and in which lane.
@@ -48,18 +51,39 @@ fn Referee.observe(edit self, parade: Parade) {
 
   step = @progress / 56
   drummers = ranks.map(((behind, lane)) => route.place(step - behind, lane))
-  targets = parade.pose.mirrors(route.place(step, parade.lane))
-    .filter_map(mirror => @follow_light(mirror, drummers))
+  hits = parade.pose.mirrors(route.place(step, parade.lane))
+    .filter_map(mirror => @follow_light(mirror, drummers).map(target => (mirror.part, target)))
+  targets = hits.map(((_, target)) => target)
 
   // These are the beams that the screen is about to show.
   expect parade.beams().map(beam => beam.target()) == targets
 
-  for target in targets {
+  for (part, target) in hits {
     if drummers.find(target) is some(drummer) { @last_hit[drummer] = now }
-    if @faces.has(target) { @note_light(target, now) }
+    if @faces.has(target) { @note_light(target, part, now) }
   }
 
   @worth[now] = targets.size.clamp(1, @groove(now))
+
+  @award_ribbons(Block.all[min(step / 32, 8)], now)
+  expect parade.contest.total() == @ribbons.size
+  for (block, part) in @ribbons { expect parade.contest.card(block).ribbons.has(part) }
+}
+
+fn Referee.award_ribbons(edit self, here: Block, now: Int) {
+  if @last_hit.any((_, tick) => now - tick < 50) {
+    @ribbons.retain(((block, _)) => block != here)
+    return
+  }
+
+  var rested_at = 0
+  for spell in (@spells.get(contest.judge_of(here)) else return) {
+    if spell.first < rested_at or spell.last - spell.first + 1 >= 6 {
+      rested_at = spell.last + 51
+    } else if spell.last == now - 1 {
+      for part in spell.parts { @ribbons.add((here, part)) }
+    }
+  }
 }
 
 // It's 1 until the last drummer can see, and then climbs by one every 30 ticks.
@@ -100,13 +124,15 @@ fn Referee.is_taken(self, tile: Tile, drummers: [Tile]) -> Bool {
   @faces.has(tile) or drummers.has(tile) or city.ground(tile) is :building(_)
 }
 
-fn Referee.note_light(edit self, face: Tile, now: Int) {
+fn Referee.note_light(edit self, face: Tile, part: Part, now: Int) {
   edit spells = @spells.get_or_insert(face, [])
   if spells.last() is some(spell) and spell.last >= now - 1 {
     spells[spells.size - 1].last = now
   } else {
     spells.push(Spell { first: now, last: now })
   }
+
+  spells[spells.size - 1].parts.add(part)
 }
 
 // The tick after the first short spell that fell on rested eyes, if the parade lasted that long.
@@ -168,6 +194,14 @@ test "a busy routine gets just the light, the cheers and the pace that the refer
   ]
   parade = judge(each(Sun.all), routine)
   expect parade.crowd.applause() > 200 and parade.delay() > 0s
+}
+
+test "so does rocking the cape with both arms open, which wins some of the ribbons" {
+  rest = each(u8(9), u8(19), u8(29))
+  rocking = [Beat { move: :spin(:counterclockwise), rest }, Beat { move: :spin(:clockwise), rest }]
+  arms = [Beat { move: :left_arm, rest: 0 }, Beat { move: :right_arm, rest: 0 }]
+  parade = judge(each(Sun.all), arms + List.filled(200, rocking).flat_map(beats => beats))
+  expect 0 < parade.contest.total() < 27
 }
 
 test "so does any other routine" (sun: Sun, opening: Beat, rest: List<Beat>) {

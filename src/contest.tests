@@ -1,0 +1,125 @@
+import ./city { Sun }
+import ./costume { Mirror }
+import ./dances { danced, follow, time_of }
+import ./parade { Parade }
+import ./spectator { Cheer, Spectator }
+
+fn judge(parade: Parade, block: Block) -> Spectator { parade.crowd.people[judge_of(block)] }
+
+// Each time that the ribbons of Station Row change, and what she then holds.
+fn station_history(dance: Str) -> List<(Duration, List<Part>)> {
+  var history = List<(Duration, List<Part>)>(), held = Parts {}
+  _ = follow(:morning, dance, 1h, parade => {
+    ribbons = parade.contest.card(:station).ribbons
+    if ribbons != held { history.push((time_of(parade), ribbons.list())) }
+    held = ribbons
+  })
+
+  history
+}
+
+test "each block's judge is one of its own spectators, and a parade begins with no ribbons" {
+  expect Block.all.map(block => (judge_of(block).x, judge_of(block).y))
+    == [(17, 69), (53, 59), (69, 47), (45, 37), (27, 17), (49, -5), (79, 5), (101, 23), (91, 49)]
+  parade = Parade.new(each(Sun.all))
+  expect Block.all.all(block => judge(parade, block).block == block)
+  expect parade.contest.total() == 0
+}
+
+test "a glare on the judge wins nothing" {
+  expect judge(danced(:morning, "", 3.1s), :station).eyes == :watching
+  expect danced(:morning, "", 3.15s).contest.card(:station).flash.list() == [:cape]
+  expect judge(danced(:morning, "", 3.35s), :station).eyes is :flashed(_)
+  expect judge(danced(:morning, "", 3.4s), :station).eyes is :squinting(_)
+  parade = follow(:morning, "", 1h, now => { expect now.contest.total() == 0 })
+  expect parade.crowd.applause() == 0
+}
+
+test "each part's flash wins its own ribbon, though the judge only cheers for the first" {
+  expect station_history(dances.three_ribbons)
+    == [(3.45s, [:cape]), (4s, [:cape, :right_arm]), (5.75s, [:cape, :left_arm, :right_arm])]
+  parade = danced(:morning, dances.three_ribbons)
+  expect judge(parade, :station).cheer == Cheer { applause: 3, tick: 69 }
+  expect (parade.crowd.applause(), parade.contest.total(), parade.delay()) == (247, 3, 0s)
+}
+
+test "the judge of another block cheers, but gives no ribbon" {
+  parade = danced(:morning, dances.three_ribbons, 5.2s)
+  expect judge(parade, :market).cheer == Cheer { applause: 5, tick: 104 }
+  expect parade.block() == :station and parade.contest.card(:market).ribbons == Parts {}
+}
+
+test "a dazzle takes back the ribbons of the block that she's in" {
+  expect danced(:morning, dances.three_lost, 10.75s).contest.total() == 3
+  parade = danced(:morning, dances.three_lost, 10.8s)
+  expect parade.block() == :station and parade.band.dazzled_count() > 0
+  expect parade.contest.total() == 0
+}
+
+test "a block's ribbons are safe once she has left it" {
+  dance = "{dances.three_ribbons}, a 9"
+  expect danced(:morning, dance, 11.15s).block() == :station
+  expect danced(:morning, dance, 11.2s).block() == :market
+  expect danced(:morning, dance, 11.25s).band.dazzled_count() == 0
+  parade = danced(:morning, dance, 11.3s)
+  expect parade.band.dazzled_count() > 0 and parade.contest.total() == 3
+}
+
+test "a ribbon that was taken back can be won again, once the band can see" {
+  dance = "d 0, a 3, s 6.5, d 9.5"
+  expect station_history(dance)[..3] == [(0.2s, [:cape]), (1.25s, []), (11.1s, [:cape])]
+  for passed in [5.7s, 6.05s, 6.45s] {
+    expect judge(danced(:morning, dance, passed - 50ms), :station).eyes is :flashed(_)
+    expect judge(danced(:morning, dance, passed), :station).eyes == :watching
+  }
+
+  expect danced(:morning, dance, 7.2s).band.dazzled_count() > 0
+  expect danced(:morning, dance, 7.25s).band.dazzled_count() == 0
+}
+
+test "all 27 ribbons can be won under each sun" {
+  (sun, applause) = each((Sun.morning, 1250), (Sun.midday, 794), (Sun.evening, 896))
+  parade = danced(sun, dances.perfect(sun))
+  expect (parade.crowd.applause(), parade.contest.total(), parade.delay()) == (applause, 27, 0s)
+}
+
+// One tick, in which these parts' beams end on Market Ave's judge.
+data Beat { parts: List<Part> = [], here: Block = :market, is_dazzled: Bool = false }
+
+fn ribbons_after(beats: [Beat]) -> List<Part> {
+  var contest = Contest.new(), crowd = Crowd.new()
+  end = judge_of(:market).center()
+  for beat in beats {
+    beams = beat.parts.map(part => {
+      Beam { mirror: Mirror { part, at: end, facing: 0 }, bearing: 0, length: 0, end }
+    })
+
+    crowd.watch(beams.map(beam => beam.target()), Cheer { applause: 1, tick: 0 })
+    contest.watch(beams, crowd, beat.here, beat.is_dazzled)
+  }
+
+  contest.card(:market).ribbons.list()
+}
+
+test "a flash wins for every part that touched the judge, together or in turn, once it passes" {
+  flash = [Beat { parts: [:left_arm] }, Beat { parts: [:cape, :right_arm] }]
+  expect ribbons_after(flash) == []
+  expect ribbons_after(flash + [Beat {}]) == [:cape, :left_arm, :right_arm]
+}
+
+test "parts that take turns can add up to a glare, and light during the squint wins nothing" {
+  glare = List.filled(3, Beat { parts: [:cape] }) + List.filled(3, Beat { parts: [:left_arm] })
+  flash = [Beat { parts: [:right_arm] }, Beat {}]
+  expect ribbons_after(glare + List.filled(49, Beat {}) + flash) == []
+  expect ribbons_after(glare + List.filled(50, Beat {}) + flash) == [:right_arm]
+}
+
+test "where she is, and whether the band can see, only matter as the flash passes" {
+  lit = Beat { parts: [:cape] }
+  expect ribbons_after([Beat { ..lit, here: :station }, Beat {}]) == [:cape]
+  expect ribbons_after([Beat { ..lit, is_dazzled: true }, Beat {}]) == [:cape]
+
+  // A flash that was wasted isn't kept for later.
+  wasted = each(Beat { here: :station }, Beat { here: :chapel }, Beat { is_dazzled: true })
+  expect ribbons_after([lit, wasted, Beat {}]) == []
+}
