@@ -19,6 +19,9 @@ pub fn Sprite.run(self) -> Run {
   Run { text: @glyphs, style: Style { color: @ink, background: @fill, bold: true } }
 }
 
+// A judge has a face like anyone's, with a booth in this style on each side of it.
+pub const booth = Style { color: palette.paper, background: palette.judge, bold: true }
+
 pub fn of_spectator(person: Spectator) -> Sprite {
   match person.eyes {
     :squinting(_) => :squinting

@@ -1,12 +1,13 @@
 // Draws the parade from above. A tile is two columns wide and one row tall, which looks square.
 import extra/tui { Color, Frame, Style }
 import ./city { Sun }
+import ./contest { judge_of }
 import ./costume { Part }
 import ./geometry { Dot, Tile, dots_per_tile }
 import ./light { Beam }
 import ./palette
 import ./parade { Parade }
-import ./route
+import ./route { Block }
 import ./sprites { Sprite }
 
 // `corner` is the tile at the top left of the frame.
@@ -21,14 +22,39 @@ pub fn draw(edit frame: Frame, parade: Parade) {
   draw_ground(edit frame, camera)
   draw_way_ahead(edit frame, camera, parade.step())
   draw_finish_line(edit frame, camera)
+
+  // A booth stops no light, so beams and panels are drawn over it.
+  for block in Block.all {
+    camera.put_beside(edit frame, judge_of(block), "[", "]", sprites.booth)
+  }
+
   draw_beams(edit frame, camera, beams)
   draw_dancer(edit frame, camera, parade, beams)
   draw_people(edit frame, camera, parade)
-  draw_sun(edit frame, camera, middle)
+
+  sun = sun_tile(frame, camera, middle)
+  camera.put(edit frame, sun, sun_label, Style {
+    color: palette.night,
+    background: palette.gold,
+    bold: true,
+  })
+
+  point_to_judge(edit frame, camera.cell(judge_of(parade.block())), camera.cell(sun))
 }
 
+// The column and row of a tile's left half, which may be outside the frame.
+fn Camera.cell(self, tile: Tile) -> (Int, Int) { (2 * (tile.x - @corner.x), tile.y - @corner.y) }
+
 fn Camera.put(self, edit frame: Frame, tile: Tile, text: Str, style: Style) {
-  frame.put(2 * (tile.x - @corner.x), tile.y - @corner.y, text, style)
+  (column, row) = @cell(tile)
+  frame.put(column, row, text, style)
+}
+
+// Draws one glyph on each side of a tile.
+fn Camera.put_beside(self, edit frame: Frame, tile: Tile, left: Str, right: Str, style: Style) {
+  (column, row) = @cell(tile)
+  frame.put(column - 1, row, left, style)
+  frame.put(column + 2, row, right, style)
 }
 
 fn Camera.put_sprite(self, edit frame: Frame, tile: Tile, sprite: Sprite) {
@@ -167,25 +193,70 @@ fn draw_people(edit frame: Frame, camera: Camera, parade: Parade) {
 
 fn draw_waving(edit frame: Frame, camera: Camera, tile: Tile, ticks: Int) {
   (left, right) = if ticks / 5 % 2 == 0 { (`\`, "/") } else { ("~", "~") }
+  if Block.all.any(block => judge_of(block) == tile) {
+    style = Style { ..sprites.booth, color: palette.delight }
+    return camera.put_beside(edit frame, tile, left, right, style)
+  }
+
   center = tile.center()
   camera.put_at_dot(edit frame, center.toward(270, 3), left, palette.delight, glow: 20)
   camera.put_at_dot(edit frame, center.toward(90, 3), right, palette.delight, glow: 20)
 }
 
+const sun_label = " ☼ sun "
+
 // The sun sits at the edge of the picture, in the direction that its light comes from.
-fn draw_sun(edit frame: Frame, camera: Camera, middle: Tile) {
+fn sun_tile(frame: Frame, camera: Camera, middle: Tile) -> Tile {
   var distance = 0
   loop {
-    next = middle.center().toward(camera.sun.bearing, distance + 1).tile()
-    (column, row) = (2 * (next.x - camera.corner.x), next.y - camera.corner.y)
-    if not (0 <= column <= frame.columns - 7 and 0 <= row < frame.rows) { break }
+    (column, row) = camera.cell(middle.center().toward(camera.sun.bearing, distance + 1).tile())
+    if not (0 <= column <= frame.columns - sun_label.char_count() and 0 <= row < frame.rows) {
+      break
+    }
+
     distance += 1
   }
 
-  tile = middle.center().toward(camera.sun.bearing, distance).tile()
-  camera.put(edit frame, tile, " ☼ sun ", Style {
-    color: palette.night,
-    background: palette.gold,
-    bold: true,
-  })
+  middle.center().toward(camera.sun.bearing, distance).tile()
+}
+
+// Which side of the picture a column or a row is off, if any.
+type Side = before | within | after
+
+fn side_of(first: Int, last: Int, size: Int) -> Side {
+  if first < 0 { :before } else if last >= size { :after } else { :within }
+}
+
+table arrow_to(across: Side, down: Side) -> Str? {
+  :before | :before => "↖"
+  :within | :before => "↑"
+  :after  | :before => "↗"
+  :before | :within => "←"
+  :within | :within => none
+  :after  | :within => "→"
+  :before | :after  => "↙"
+  :within | :after  => "↓"
+  :after  | :after  => "↘"
+}
+
+// If the judge is outside the picture, puts an arrow on the nearest part of its edge.
+fn point_to_judge(edit frame: Frame, judge: (Int, Int), sun: (Int, Int)) {
+  across = side_of(judge.0, judge.0 + 1, frame.columns)
+  arrow = arrow_to(across, side_of(judge.1, judge.1, frame.rows)) else return
+
+  // The word goes on the outer side of the arrow if there's room, which is away from the sun.
+  (label, arrow_at) = if across is :after or (across is :within and judge.0 < frame.columns / 2) {
+    (" judge {arrow} ", 7)
+  } else {
+    (" {arrow} judge ", 1)
+  }
+
+  width = label.char_count()
+  column = max(min(judge.0 - arrow_at, frame.columns - width), 0)
+  var row = max(min(judge.1, frame.rows - 1), 0)
+  if row == sun.1 and -width < column - sun.0 < sun_label.char_count() {
+    row += if row == 0 { 1 } else { -1 }
+  }
+
+  frame.put(column, row, label, sprites.booth)
 }

@@ -11,10 +11,11 @@ fn Spot.tile(self) -> Tile { Tile { x: @column.floor_div(2), y: @row } }
 
 fn spot_of(dot: Dot) -> Spot { Spot { column: dot.x.floor_div(2), row: dot.y.floor_div(4) } }
 
-type Picture { cells: Map<Spot, Cell>, sun_label: Spot }
+// `judge_mark` is the arrow that points to the judge, and where it is.
+type Picture { cells: Map<Spot, Cell>, top_left: Spot, sun_label: Spot, judge_mark: (Char, Spot)? }
 
 // The picture is lined up with the city by finding the dancer, and not by asking the camera. The
-// cells under the sun's label are left out.
+// cells under the sun's label and the judge's mark are left out.
 fn Picture.new(parade: Parade, size: (Int, Int)) -> Picture {
   var frame = Frame.new(size)
   draw(edit frame, parade)
@@ -23,18 +24,25 @@ fn Picture.new(parade: Parade, size: (Int, Int)) -> Picture {
   left = 2 * parade.dancer_tile().x - dancer.column
   top = parade.dancer_tile().y - dancer.row
 
-  var cells = Map<Spot, Cell>()
+  var cells = Map<Spot, Cell>(), judge_mark: (Char, Spot)? = none
   for row, runs in frame.runs() {
     line = runs.flat_map(run => run.text.char_list().map(glyph => Cell { glyph, style: run.style }))
     expect line.size == size.0
+    in_mark = runs.flat_map(run => List.filled(run.text.char_count(), run.text.contains("judge")))
     for column, cell in line {
-      if row != sun.row or not (0 <= column - sun.column < 7) {
-        cells[Spot { column: left + column, row: top + row }] = cell
+      spot = Spot { column: left + column, row: top + row }
+      if in_mark[column] {
+        if not cell.glyph.is_space() and cell.glyph is not 'a'..='z' {
+          judge_mark = (cell.glyph, spot)
+        }
+      } else if row != sun.row or not (0 <= column - sun.column < 7) {
+        cells[spot] = cell
       }
     }
   }
 
-  Picture { cells, sun_label: Spot { column: left + sun.column, row: top + sun.row } }
+  sun_label = Spot { column: left + sun.column, row: top + sun.row }
+  Picture { cells, top_left: Spot { column: left, row: top }, sun_label, judge_mark }
 }
 
 fn find_text(frame: Frame, text: Str) -> Spot {
@@ -75,6 +83,17 @@ fn is_waving_at(parade: Parade, spot: Spot) -> Bool {
   }
 
   parade.crowd.people.get(neighbor)?.cheer is some(cheer) and parade.ticks - cheer.tick < 30
+}
+
+// The side of a judge's booth that belongs in this cell, if one does.
+fn booth_at(spot: Spot) -> Char? {
+  for block in Block.all {
+    judge = judge_of(block)
+    if spot == Spot { column: 2 * judge.x - 1, row: judge.y } { return '[' }
+    if spot == Spot { column: 2 * judge.x + 2, row: judge.y } { return ']' }
+  }
+
+  none
 }
 
 // The dots that a Braille character shows, in the order that Unicode numbers them.
@@ -174,7 +193,8 @@ test "the walls and shadows that are drawn are the ones that the light meets" {
     for spot, cell in picture.cells {
       tile = spot.tile()
       is_finish_line = tile.y == 64 and 92 <= tile.x <= 100
-      if people.has(tile) or is_finish_line { continue }
+      is_booth = cell.style.background == palette.judge and booth_at(spot) is not none
+      if people.has(tile) or is_finish_line or is_booth { continue }
 
       (ground, is_shady) = (city.ground(tile), city.is_in_shadow(parade.sun, tile))
       fill = expected_fill(ground, is_shady)
@@ -261,4 +281,66 @@ test "the sun is drawn on the side that its light comes from" {
   (east, north) = (label.x - parade.dancer_tile().x, parade.dancer_tile().y - label.y)
   bearing = F64(east).atan2(F64(north)).to_degrees() + if east < 0 { 360.0 } else { 0.0 }
   expect (bearing - F64(parade.sun.bearing)).abs() < 2.0
+}
+
+test "the judges, and nobody else, stand in booths, which only light and panels can hide" {
+  set_time_limit(120s)
+  var sides_seen = Set<Spot>()
+  watch_parade((parade, picture) => {
+    for spot, cell in picture.cells {
+      is_light = cell.glyph is '\u{2800}'..='\u{28ff}' | '✶' | '◆' | '◇'
+      is_booth = cell.style.background == palette.judge
+      expect is_booth == (booth_at(spot) is not none and not is_light)
+      if is_booth {
+        expect cell.glyph == booth_at(spot) or is_waving_at(parade, spot)
+        sides_seen.add(spot)
+      }
+    }
+  })
+
+  expect sides_seen.size == 2 * 9
+}
+
+const arrow_ways = Map.of_pairs([
+  ('↖', (-1, -1)),
+  ('↑', (0, -1)),
+  ('↗', (1, -1)),
+  ('←', (-1, 0)),
+  ('→', (1, 0)),
+  ('↙', (-1, 1)),
+  ('↓', (0, 1)),
+  ('↘', (1, 1)),
+])
+
+test "a mark at the edge points to this block's judge just when they're out of sight" {
+  set_time_limit(120s)
+  (columns, rows) = each((80, 21), (80, 22), (41, 9))
+  var parade = Parade.new(each(Sun.all)), marks_seen = 0
+  parade.pose.facing = parade.sun.bearing
+  while not parade.is_over() {
+    // Making the picture also checks that the mark leaves the sun's label alone.
+    picture = Picture(parade, (columns, rows))
+    judge = judge_of(Block.all[parade.step() / 32])
+    (column, row) = (2 * judge.x - picture.top_left.column, judge.y - picture.top_left.row)
+    way = (
+      if column < 0 { -1 } else if column + 2 > columns { 1 } else { 0 },
+      if row < 0 { -1 } else if row >= rows { 1 } else { 0 },
+    )
+
+    expect (picture.judge_mark is none) == (way == (0, 0))
+    if picture.judge_mark is some((arrow, spot)) {
+      expect arrow_ways[arrow] == way
+      marks_seen += 1
+
+      // A full-size picture has the arrow on the very edge, and in line with the judge.
+      if columns == 80 {
+        expect spot.column - picture.top_left.column == column.clamp(1, columns - 2)
+        expect spot.row - picture.top_left.row == row.clamp(0, rows - 1)
+      }
+    }
+
+    for _ in 0..7 { parade.tick() }
+  }
+
+  expect marks_seen > 30
 }
