@@ -18,6 +18,8 @@ pub table judge_of(block: Block) -> Tile {
   :pier    => Tile { x: 91, y: 49 }
 }
 
+pub const all_ribbons = Block.all.size * Part.all.size
+
 // A set of the costume's parts.
 pub data Parts { cape: Bool = false, left_arm: Bool = false, right_arm: Bool = false }
 
@@ -35,13 +37,20 @@ pub fn Parts.has(self, part: Part) -> Bool {
 
 pub fn Parts.list(self) -> List<Part> { Part.all.filter(part => @has(part)) }
 
+fn Parts.is_empty(self) -> Bool { self == Parts {} }
+
 fn Parts.union(self, other: Parts) -> Parts { parts_where(part => @has(part) or other.has(part)) }
 
 // One judge's scorecard. `flash` has the parts whose beams have touched their face in the flash
 // that's on it now, and `ribbons` has those that the dancer holds.
 pub data Card { flash: Parts = Parts {}, ribbons: Parts = Parts {} }
 
-pub type Contest { cards: List<Card> }
+pub type Change = won(Parts) | lost(Parts)
+
+// The latest change to her ribbons, and how many ticks ago it was.
+pub data News { change: Change, age: Size = 0 }
+
+pub type Contest { cards: List<Card>, pub readonly news: News? = none }
   claim @cards.size == Block.all.size
 
 pub fn Contest.new() -> Contest { Contest { cards: List.filled(Block.all.size, Card {}) } }
@@ -52,11 +61,16 @@ pub fn Contest.total(self) -> Int { @cards.sum(card => card.ribbons.list().size)
 
 // Passes one tick, in which the dancer is in block `here`. The crowd has already seen these beams.
 pub fn Contest.watch(edit self, beams: [Beam], crowd: Crowd, here: Block, is_band_dazzled: Bool) {
+  if edit @news is some(news) { news.age += 1 }
+
   card = @card(here)
   if is_band_dazzled {
     @cards[Int(here)].ribbons = Parts {}
-  } else if parts_on(judge_of(here), beams) == Parts {} {
-    @cards[Int(here)].ribbons = card.ribbons.union(card.flash)
+    if not card.ribbons.is_empty() { @news = News { change: :lost(card.ribbons) } }
+  } else if parts_on(judge_of(here), beams).is_empty() {
+    won = parts_where(part => card.flash.has(part) and not card.ribbons.has(part))
+    @cards[Int(here)].ribbons = card.ribbons.union(won)
+    if not won.is_empty() { @news = News { change: :won(won) } }
   }
 
   // Every judge keeps track, since a flash can begin before she enters their block.

@@ -1,7 +1,11 @@
 // The dancer's pose, and where that puts each sequin panel.
 import ./geometry { Bearing, Dot, Tile, turned }
 
-pub type Part = cape | left_arm | right_arm
+pub table Part | title: Str {
+  cape         | "cape"
+  left_arm     | "left arm"
+  right_arm    | "right arm"
+}
 
 // Angles are clockwise from the way that she faces. A panel is worn `reach` dots out from her at
 // `worn_at`, and its mirror points at `angle`.

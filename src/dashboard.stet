@@ -1,7 +1,9 @@
-// The rows above and below the street: the score, the band, and the keys.
+// The rows above and below the street: the score, the band, the ribbons, and the keys.
 import extra/tui { Color, Frame, Run, Style }
 import ./band
 import ./city
+import ./contest { Change, all_ribbons }
+import ./costume { Part }
 import ./palette
 import ./parade { Parade }
 import ./route { Block }
@@ -59,6 +61,55 @@ fn advice(parade: Parade) -> Run {
 
   is_shaded = parade.mirrors().all(mirror => city.is_in_shadow(parade.sun, mirror.at.tile()))
   ink(if is_shaded { "In shadow" } else { "Spin cape to the sun" })
+}
+
+// How many ticks a ribbon that's won or lost is announced for.
+const news_ticks = 40
+
+// Shows her total and this block's ribbons. When they change, the whole row lights up.
+pub fn draw_ribbons(edit frame: Frame, parade: Parade) {
+  (headline, style) = if parade.contest.news is some(news) and news.age < news_ticks {
+    announcement(news.change)
+  } else {
+    ("", ink("").style)
+  }
+
+  held = parade.contest.card(parade.block()).ribbons
+  total = "{parade.contest.total()}/{all_ribbons}"
+  var runs: List<Run> = [
+    Run { text: " Ribbons {total.pad_end(6)}", style },
+    ink(" Here ", palette.faint),
+  ]
+  for part in Part.all {
+    color = if held.has(part) { palette.sequins(part) } else { palette.faint }
+    runs.push(choice("{ribbon_glyph(held.has(part))} {part.title}", color, is_on: held.has(part)))
+  }
+
+  runs.extend([ink(" "), Run { text: " {headline}".pad_end(frame.columns), style }])
+  write(edit frame, 0, 0, runs)
+}
+
+fn announcement(change: Change) -> (Text, Style) {
+  match change {
+    :won(parts) => {
+      won = parts.list()
+      (what, background) = if won is [part] {
+        ("{part.title.upper_ascii()} RIBBON", palette.sequins(part))
+      } else {
+        ("{won.size} RIBBONS", palette.paper)
+      }
+
+      ("{what} WON!", Style { color: palette.night, background, bold: true })
+    }
+    :lost(parts) => (
+      "{parts.list().size.with_noun("RIBBON", "RIBBONS")} TAKEN BACK!",
+      Style { color: palette.paper, background: palette.alarm, bold: true },
+    )
+  }
+}
+
+pub fn ribbon_glyph(is_held: Bool) -> Str {
+  if is_held { "★" } else { "☆" }
 }
 
 pub fn draw_keys(edit frame: Frame, parade: Parade, way_out: Str) {

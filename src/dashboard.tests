@@ -1,5 +1,6 @@
 import ./city { Sun }
 import ./costume { Pose, Spin }
+import ./dances { danced }
 
 fn expected_advice(parade: Parade) -> Text {
   dazzled = parade.band.drummers.count(drummer => drummer.dazzled_for > 0)
@@ -47,4 +48,65 @@ test "the row of keys marks the spin and the arms that are on" {
     == label
       + (if is_left_open { ",z left arm" } else { "" })
       + (if is_right_open { ",x right arm" } else { "" })
+}
+
+fn ribbon_row(parade: Parade) -> Frame {
+  var frame = Frame.new((80, 1))
+  draw_ribbons(edit frame, parade)
+  frame
+}
+
+fn columns_in(frame: Frame, background: Color) -> Int {
+  frame.runs()[0]
+    .filter(run => run.style.background == background)
+    .sum(run => run.text.char_count())
+}
+
+test "the row of ribbons has her total, and this block's in their colors, on every tick" {
+  (sun, dance) = each((Sun.midday, dances.perfect(:midday)), (Sun.morning, dances.whirl))
+  _ = dances.follow(sun, dance, 1h, parade => {
+    frame = ribbon_row(parade)
+    held = parade.contest.card(Block.all[min(parade.step() / 32, 8)]).ribbons
+    expect frame.text().starts_with(" Ribbons {parade.contest.total()}/27 ")
+    for (part, name) in [
+      (Part.cape, "cape"),
+      (Part.left_arm, "left arm"),
+      (Part.right_arm, "right arm"),
+    ] {
+      expect frame.text().contains("☆ {name}") == not held.has(part)
+      expect frame.runs()[0]
+          .any(run => run.text == " ★ {name} " and run.style.color == palette.sequins(part))
+        == held.has(part)
+    }
+  })
+}
+
+test "winning a ribbon or losing one lights up the row for two seconds" {
+  again = "d 0, a 3, s 6.5, d 9.5"
+  (dance, time, headline, color) = each(
+    (dances.three_ribbons, 3.45s, "CAPE RIBBON WON!", palette.sequins(:cape)),
+    (dances.three_ribbons, 4s, "RIGHT ARM RIBBON WON!", palette.sequins(:right_arm)),
+    (dances.three_ribbons, 7.7s, "LEFT ARM RIBBON WON!", palette.sequins(:left_arm)),
+    (dances.three_lost, 10.8s, "3 RIBBONS TAKEN BACK!", palette.alarm),
+    (again, 1.25s, "1 RIBBON TAKEN BACK!", palette.alarm),
+    (again, 3.2s, "1 RIBBON TAKEN BACK!", palette.alarm),
+  )
+  frame = ribbon_row(danced(:morning, dance, time))
+  expect frame.text().trim_end().ends_with(headline) and columns_in(frame, color) == 40
+}
+
+test "ribbons that are won together are announced together" {
+  expect announcement(:won(contest.Parts { cape: true, left_arm: true })).0 == "2 RIBBONS WON!"
+}
+
+test "nothing is announced for longer, or for a flash or a dazzle that changes nothing" {
+  (dance, time) = each(
+    (dances.three_ribbons, 3.4s),
+    (dances.three_ribbons, 7.75s),
+    ("{dances.three_ribbons}, a 9", 11.3s),
+    ("d 0, a 3, s 6.5, d 9.5", 3.25s),
+    ("d 0, a 3, s 6.5, d 9.5", 6.5s),
+  )
+  frame = ribbon_row(danced(:morning, dance, time))
+  expect frame.text().trim_end().ends_with("right arm") and columns_in(frame, palette.night) == 80
 }

@@ -42,6 +42,7 @@ fn draw(app: App) {
     ui.canvas(height: :fixed(title.rows), (edit frame) => title.draw(edit frame, parade.sun))
   } else if app.stage is :marching | :paused {
     ui.canvas(height: :fixed(1), (edit frame) => dashboard.draw_status(edit frame, parade))
+    ui.canvas(height: :fixed(1), (edit frame) => dashboard.draw_ribbons(edit frame, parade))
   }
 
   ui.canvas((edit frame) => {

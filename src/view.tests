@@ -1,6 +1,7 @@
 // A Session runs the view with no terminal.
 
 import extra/tui
+import ./dances
 import ./route
 
 const up = "\x1b[A"
@@ -31,8 +32,8 @@ fn Game.frame(edit self) -> tui.Frame {
 
 fn Game.screen(edit self) -> Text { @frame().text() }
 
-// The screen without its status row.
-fn Game.street(edit self) -> Text { @screen().lines()[1..].join("\n") }
+// The screen without its two status rows.
+fn Game.street(edit self) -> Text { @screen().lines()[2..].join("\n") }
 
 // The screen without its bottom row.
 fn Game.above_keys(edit self) -> List<List<tui.Run>> { @frame().runs()[..23] }
@@ -191,6 +192,45 @@ test "a panel that a drummer has covered can dazzle once it's clear" {
   expect not game.screen().contains("@@")
   expect game.status_at(24.15s).ends_with("Groove ♪······  1 drummer dazzled!")
   expect game.app.parade.step() == 2 * 32 + 5 and game.screen().count("@@") == 1
+}
+
+// Sets off from the title, and presses the keys that come before `until`.
+fn Game.dance(edit self, dance: Str, until: Duration = 1h) {
+  @press("\r")
+  for press in dances.presses(dance).filter(press => press.at < until) {
+    _ = @status_at(press.at)
+    @press(match press.key {
+      "Up" => up
+      "Down" => down
+      "Left" => left
+      else => press.key
+    })
+  }
+}
+
+// The game as it opens.
+fn Game.in_morning() -> Game {
+  var game = Game { app: App.new(:morning), session: ui.Session.new((80, 24)) }
+  _ = game.screen()
+  game
+}
+
+test "the ribbons are shown under the status row, and starting over gives them all back" {
+  var game = Game.in_morning()
+  game.dance(dances.three_ribbons, until: 5s)
+  expect game.status_at(5s).contains("Station Row")
+  expect game.screen().lines()[1].words().list().join(" ")
+    == "Ribbons 2/27 Here ★ cape ☆ left arm ★ right arm RIGHT ARM RIBBON WON!"
+  game.press(" r\r")
+  expect game.screen().lines()[1].words().list().join(" ")
+    == "Ribbons 0/27 Here ☆ cape ☆ left arm ☆ right arm"
+}
+
+test "rehearsing wins no ribbons" {
+  var game = Game.in_morning()
+  game.press("dzx")
+  game.wait(180)
+  expect game.app.parade.contest == App.new(:morning).parade.contest
 }
 
 test "the sun is marked where its light comes from, and the player is told to face it" {
