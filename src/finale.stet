@@ -32,7 +32,7 @@ const blocks_across = 3
 const blocks_down = 2
 
 // In any less room the labels would overlap, so a smaller screen crops the map.
-const min_block_columns = 18
+const min_block_columns = 20
 const min_block_rows = 5
 
 // Where the map's crossings fall on the screen.
@@ -49,7 +49,7 @@ pub fn draw(edit frame: Frame, parade: Parade) {
   block_columns = ((frame.columns - 18) / blocks_across).clamp(min_block_columns, 26)
   block_rows = ((frame.rows - 10) / blocks_down).clamp(min_block_rows, 9)
   top = max(frame.rows - blocks_down * block_rows - 10, 0) / 2
-  left = max(frame.columns - blocks_across * block_columns - 16, 0) / 2
+  left = max(frame.columns - blocks_across * block_columns - 18, 0) / 2
   grid = Grid { left, top: top + 4, block_columns, block_rows }
 
   dashboard.clear(edit frame)
@@ -86,18 +86,34 @@ fn draw_block(edit frame: Frame, grid: Grid, block: Block, score: Tally) {
     ])
   }
 
-  // A label goes to the right of a block that runs north or south, and below any other.
-  (label_column, label_row) = if dx == 0 {
-    (column + 3, row + dy * length / 2)
+  draw_label(edit frame, grid, block, volume.color, [
+    [ink(block.title)],
+    [
+      ink("{score.applause}", volume.color),
+      ink(" from {score.cheers}/{spectators_per_block}", palette.faint),
+    ],
+  ])
+}
+
+// Writes a label by its block, with a pointer that touches that block and no other.
+fn draw_label(edit frame: Frame, grid: Grid, block: Block, color: tui.Color, lines: [List<Run>]) {
+  (column, row) = grid.crossing(block.x, block.y)
+  west = column + min(block.heading.dx, 0) * grid.block_columns
+  north = row + min(block.heading.dy, 0) * grid.block_rows
+  beside = north + grid.block_rows / 2 - 1
+  width = lines.map(line => tui.row_width(line)).max() else panic("a label has lines")
+
+  // To the right of Linden Hill, its label would be stacked under Grand Ave's.
+  (pointer, pointer_column, text_column, top) = if block == :linden {
+    ("►", west - 1, west - 2 - width, beside)
+  } else if block.heading is :north | :south {
+    ("◄", west + 2, west + 4, beside)
   } else {
-    (min(column, column + dx * length) + 4, row + 1)
+    ("▲", west + 3, west + 5, north + 1)
   }
 
-  write(edit frame, label_column, label_row, [ink(block.title)])
-  write(edit frame, label_column, label_row + 1, [
-    ink("{score.applause}", volume.color),
-    ink(" from {score.cheers}/{spectators_per_block}", palette.faint),
-  ])
+  write(edit frame, pointer_column, top, [ink(pointer, color)])
+  for index, line in lines { write(edit frame, text_column, top + index, line) }
 }
 
 fn draw_ends(edit frame: Frame, grid: Grid) {

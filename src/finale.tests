@@ -81,15 +81,37 @@ test "each block on the route is shaded by its own applause, and the totals miss
   expect shades_seen.size == 4
 }
 
-test "each block's name is just under its own stretch of the route, or to the right of it" {
+test "each block's name has a pointer that touches its own stretch of the route" {
   var frame = Frame.new(each((80, 23), (121, 37), (255, 90)))
-  draw(edit frame, Parade.new(:morning))
+  draw(edit frame, rocked_parade(:morning, is_open: each(false, true)))
   for index, stretch in read_route(frame) {
-    (column, row) = place_of(frame, Block.all[index].title)
+    title = Block.all[index].title
+    (column, row) = place_of(frame, title)
+    line = frame.text().lines()[row]
+
+    // A stretch that runs north or south is two columns wide, and `cells` has the first.
     expect stretch.cells.has(
-      if stretch.arrow is '←' | '→' { (column, row - 1) } else { (column - 3, row) }
+      if stretch.arrow is '←' | '→' {
+        expect line.contains("▲ {title}")
+        (column - 2, row - 1)
+      } else if line.contains("◄ {title}") {
+        (column - 4, row)
+      } else {
+        pointer = place_of(frame, "►")
+        expect pointer.1 == row and 1 <= pointer.0 - (column + title.size) <= 4
+        (pointer.0 + 1, row)
+      }
     )
   }
+}
+
+test "the labels of Grand Ave and Linden Hill have a street between them" {
+  var frame = Frame.new(each((80, 23), (121, 37), (255, 90)))
+  draw(edit frame, Parade.new(:morning))
+  street = read_route(frame)[Int(Block.linden)].cells[0].0
+  expect place_of(frame, "Linden Hill").0 + "Linden Hill".size
+    < street
+    < place_of(frame, "Grand Ave").0
 }
 
 test "a block's shade changes just where the legend says, however many cheered" {
@@ -132,7 +154,7 @@ data Phrase { text: Text, row: Int, at_edge: Bool }
 
 fn Phrase.reads(self, text: Str) -> Bool { @text == text or (@at_edge and text.starts_with(@text)) }
 
-fn is_route_glyph(glyph: Char) -> Bool { "░▒▓█↑→↓←▀▄".char_list().has(glyph) }
+fn is_route_glyph(glyph: Char) -> Bool { "░▒▓█↑→↓←▀▄▲◄►".char_list().has(glyph) }
 
 // All that's written between the summary and the legend, apart from the route itself.
 fn map_phrases(frame: Frame) -> List<Phrase> {
