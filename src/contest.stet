@@ -20,6 +20,15 @@ pub table judge_of(block: Block) -> Tile {
 
 pub const all_ribbons = Block.all.size * Part.all.size
 
+// A medal takes at least this many ribbons.
+pub table Medal | least: Int {
+  bronze        | 12
+  silver        | 18
+  gold          | 24
+}
+
+pub fn medal_for(ribbons: Int) -> Medal? { Medal.all.last_where(medal => ribbons >= medal.least) }
+
 // A set of the costume's parts.
 pub data Parts { cape: Bool = false, left_arm: Bool = false, right_arm: Bool = false }
 

@@ -2,7 +2,7 @@
 import extra/tui { Color, Frame, Run, Style }
 import ./band
 import ./city
-import ./contest { Change, all_ribbons }
+import ./contest { Change, Medal, Parts, all_ribbons }
 import ./costume { Part }
 import ./palette
 import ./parade { Parade }
@@ -81,8 +81,8 @@ pub fn draw_ribbons(edit frame: Frame, parade: Parade) {
     ink(" Here ", palette.faint),
   ]
   for part in Part.all {
-    color = if held.has(part) { palette.sequins(part) } else { palette.faint }
-    runs.push(choice("{ribbon_glyph(held.has(part))} {part.title}", color, is_on: held.has(part)))
+    (glyph, color) = ribbon_look(part, held)
+    runs.push(choice("{glyph} {part.title}", color, is_on: held.has(part)))
   }
 
   runs.extend([ink(" "), Run { text: " {headline}".pad_end(frame.columns), style }])
@@ -108,8 +108,12 @@ fn announcement(change: Change) -> (Text, Style) {
   }
 }
 
-pub fn ribbon_glyph(is_held: Bool) -> Str {
-  if is_held { "★" } else { "☆" }
+pub fn ribbon_look(part: Part, held: Parts) -> (Text, Color) {
+  if held.has(part) { ("★", palette.sequins(part)) } else { ("☆", palette.faint) }
+}
+
+pub fn medal_badge(medal: Medal) -> Run {
+  choice("{medal.name} medal", palette.metal(medal), is_on: true)
 }
 
 pub fn draw_keys(edit frame: Frame, parade: Parade, way_out: Str) {

@@ -1,5 +1,7 @@
-// The map of applause by block that ends a parade.
+// The map of applause and ribbons by block that ends a parade.
 import extra/tui { Frame, Run }
+import ./contest { Medal, Parts, all_ribbons }
+import ./costume { Part }
 import ./crowd { spectators_per_block }
 import ./dashboard { centered, ink, write }
 import ./palette
@@ -45,18 +47,22 @@ fn Grid.crossing(self, x: Int, y: Int) -> (Int, Int) {
 pub fn draw(edit frame: Frame, parade: Parade) {
   tallies = tally.by_block(parade.crowd.people.values())
 
-  // The labels need 18 columns to the right, and the summary and the legend need 10 rows.
+  // The labels need 18 columns to the right, and the summary and the legend need 11 rows.
   block_columns = ((frame.columns - 18) / blocks_across).clamp(min_block_columns, 26)
-  block_rows = ((frame.rows - 10) / blocks_down).clamp(min_block_rows, 9)
-  top = max(frame.rows - blocks_down * block_rows - 10, 0) / 2
+  block_rows = ((frame.rows - 11) / blocks_down).clamp(min_block_rows, 9)
+  top = max(frame.rows - blocks_down * block_rows - 11, 0) / 2
   left = max(frame.columns - blocks_across * block_columns - 18, 0) / 2
-  grid = Grid { left, top: top + 4, block_columns, block_rows }
+  grid = Grid { left, top: top + 5, block_columns, block_rows }
 
   dashboard.clear(edit frame)
-  draw_summary(edit frame, top + 1, parade, tallies)
-  for block in Block.all { draw_block(edit frame, grid, block, tallies[Int(block)]) }
+  draw_summary(edit frame, top, parade, tallies)
+  centered(edit frame, top + 2, ribbon_summary(parade.contest.total()))
+  for block in Block.all {
+    draw_block(edit frame, grid, block, tallies[Int(block)], parade.contest.card(block).ribbons)
+  }
+
   draw_ends(edit frame, grid)
-  centered(edit frame, grid.crossing(0, blocks_down).1 + 4, legend())
+  centered(edit frame, grid.crossing(0, blocks_down).1 + 5, legend())
 }
 
 fn draw_summary(edit frame: Frame, row: Int, parade: Parade, tallies: [Tally]) {
@@ -74,7 +80,19 @@ fn draw_summary(edit frame: Frame, row: Int, parade: Parade, tallies: [Tally]) {
   ])
 }
 
-fn draw_block(edit frame: Frame, grid: Grid, block: Block, score: Tally) {
+// The total and what it earns, and then a key to the ribbons under each block's name.
+fn ribbon_summary(total: Int) -> List<Run> {
+  prize = if contest.medal_for(total) is some(medal) {
+    dashboard.medal_badge(medal)
+  } else {
+    ink("{Medal.bronze.least - total} short of bronze")
+  }
+
+  key = Part.all.map(part => ink(" ★ {part.title}", palette.sequins(part)))
+  [ink("{total} of {all_ribbons} ribbons", palette.gold), ink(" · "), prize, ink(" ·")] + key
+}
+
+fn draw_block(edit frame: Frame, grid: Grid, block: Block, score: Tally, ribbons: Parts) {
   volume = volume_of(score.applause)
   (column, row) = grid.crossing(block.x, block.y)
   (dx, dy) = (block.heading.dx, block.heading.dy)
@@ -92,6 +110,10 @@ fn draw_block(edit frame: Frame, grid: Grid, block: Block, score: Tally) {
       ink("{score.applause}", volume.color),
       ink(" from {score.cheers}/{spectators_per_block}", palette.faint),
     ],
+    Part.all.map(part => {
+      (glyph, color) = dashboard.ribbon_look(part, ribbons)
+      ink("{glyph} ", color)
+    }),
   ])
 }
 

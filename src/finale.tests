@@ -118,7 +118,7 @@ test "a block's shade changes just where the legend says, however many cheered" 
   (applause, cheers) = (each(0, 34, 35, 79, 80, 169, 170, 280), each(0, 40))
   var frame = Frame.new((30, 3))
   grid = Grid { left: 0, top: 0, block_columns: 20, block_rows: 2 }
-  draw_block(edit frame, grid, :grand, Tally { applause, cheers })
+  draw_block(edit frame, grid, :grand, Tally { applause, cheers }, Parts {})
   bar = frame.runs()[0].first_where(run => run.text.contains("{shade_for(applause)}"))
   key = legend().first_where(run => run.text.contains("{shade_for(applause)}"))
   expect bar is not none and bar?.style.color == key?.style.color
@@ -138,6 +138,56 @@ test "the verdict goes by the average block's applause" {
   tallies = [Tally { applause: total, cheers: 40 }] + List.filled(8, Tally {})
   draw_summary(edit frame, 0, Parade.new(:morning), tallies)
   expect frame.text().contains(verdict)
+}
+
+test "the total of ribbons comes with its medal, or with how many more bronze needs" {
+  (total, prize) = each(
+    (0, "12 short of bronze"),
+    (3, "9 short of bronze"),
+    (11, "1 short of bronze"),
+    (12, "bronze medal"),
+    (17, "bronze medal"),
+    (18, "silver medal"),
+    (23, "silver medal"),
+    (24, "gold medal"),
+    (27, "gold medal"),
+  )
+  expect ribbon_summary(total).map(run => run.text).join("").words().list().join(" ")
+    == "{total} of 27 ribbons · {prize} · ★ cape ★ left arm ★ right arm"
+}
+
+test "each block's own ribbons are under its name and score, in their beams' colors" {
+  var kinds_seen = Set<Text>()
+  for sun in Sun.all {
+    parade = rocked_parade(sun, is_open: true)
+    var frame = Frame.new((80, 23))
+    draw(edit frame, parade)
+    expect frame.text().contains(" {parade.contest.total()} of 27 ribbons")
+    for block in Block.all {
+      (column, row) = place_of(frame, block.title)
+      cells = frame.runs()[row + 2]
+        .flat_map(run => run.text.char_list().map(glyph => (glyph, run.style.color)))
+      for index, part in Part.all {
+        expect cells[column + 2 * index]
+          == if parade.contest.card(block).ribbons.has(part) {
+            ('★', palette.sequins(part))
+          } else {
+            ('☆', palette.faint)
+          }
+      }
+
+      kinds_seen.add(stars(parade, block))
+    }
+  }
+
+  expect kinds_seen.size >= 5
+}
+
+fn stars(parade: Parade, block: Block) -> Text {
+  held = parade.contest.card(block).ribbons
+  [held.cape, held.left_arm, held.right_arm]
+    .map(is_held => if is_held { "★" } else { "☆" })
+    .join(" ")
 }
 
 test "on a terminal of 15 rows, one block's score doesn't run into another's" {
@@ -176,7 +226,7 @@ fn map_phrases(frame: Frame) -> List<Phrase> {
   phrases
 }
 
-test "at any size, each name on the map has its own score, and only the screen's edge hides any" {
+test "at any size, each name on the map has its own scores, and only the screen's edge hides any" {
   set_time_limit(120s)
   parade = rocked_parade(:morning, is_open: each(false, true))
   scores = Block.all.map(block => {
@@ -191,15 +241,18 @@ test "at any size, each name on the map has its own score, and only the screen's
       phrases = map_phrases(frame)
       for phrase in phrases {
         above = phrases.filter(other => other.row == phrase.row - 1)
+        two_above = phrases.filter(other => other.row == phrase.row - 2)
         expect phrase.reads("start") or phrase.reads("finish") or Block.all.any(block => {
           phrase.reads(block.title)
             or (phrase.reads(scores[Int(block)]) and above.any(name => name.reads(block.title)))
+            or (phrase.reads(stars(parade, block))
+              and two_above.any(name => name.reads(block.title)))
         })
       }
 
       // The legend is below everything else.
       if columns >= 80 and (rows >= 23 or frame.text().contains("hushed")) {
-        expect phrases.size == 2 * Block.all.size + 2
+        expect phrases.size == 3 * Block.all.size + 2
       }
     }
   }

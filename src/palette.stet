@@ -1,5 +1,6 @@
 // The game's colors. Whatever matters to play also has its own glyph, for terminals without color.
 import extra/tui { Color }
+import ./contest { Medal }
 import ./costume { Part }
 
 pub const night: Color = :rgb(20, 18, 32)
@@ -36,6 +37,12 @@ pub table sequins(part: Part) -> Color {
   :cape      => gold
   :left_arm  => :rgb(255, 150, 220)
   :right_arm => :rgb(120, 236, 255)
+}
+
+pub table metal(medal: Medal) -> Color {
+  :bronze => :rgb(214, 140, 72)
+  :silver => :rgb(200, 208, 220)
+  :gold   => gold
 }
 
 // Mixes `percent` of `tint` into `base`.

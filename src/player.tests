@@ -50,7 +50,7 @@ fn Player.march_to_map(edit self) {
 test "the game opens in the morning sun" with scenarios {
   scenarios.run(main.main, autostart: false, () => {
     var player = Player.new()
-    expect player.frame().runs()[8].filter(run => run.style.reverse).map(run => run.text)
+    expect player.frame().runs()[10].filter(run => run.style.reverse).map(run => run.text)
       == [" morning "]
 
     // The shadows, the beams and the sun's label all show in the text.

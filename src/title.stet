@@ -1,11 +1,13 @@
 // The rules, which are shown above the street until the parade sets off.
-import extra/tui { Frame }
+import extra/tui { Frame, Run }
 import ./city { Sun }
+import ./contest { Medal }
+import ./costume { Part }
 import ./dashboard { centered, choice, ink, write }
 import ./palette
 import ./sprites { Sprite }
 
-pub const rows = 10
+pub const rows = 12
 
 const width = 76
 
@@ -18,7 +20,7 @@ const rules: List<(Sprite, Sprite, Str)> = [
 
 pub fn draw(edit frame: Frame, sun: Sun) {
   dashboard.clear(edit frame)
-  centered(edit frame, 1, [
+  centered(edit frame, 0, [
     ink("◆◆ ", palette.sequins(:left_arm)),
     ink("S E Q U I N S   D O W N   T H E   A V E N U E", palette.gold),
     ink(" ◆◆", palette.sequins(:right_arm)),
@@ -26,7 +28,7 @@ pub fn draw(edit frame: Frame, sun: Sun) {
 
   margin = max(frame.columns - width, 0) / 2
   for index, (before, after, text) in rules {
-    write(edit frame, margin, 3 + index, [
+    write(edit frame, margin, 2 + index, [
       before.run(),
       ink(" → ", palette.faint),
       after.run(),
@@ -34,16 +36,18 @@ pub fn draw(edit frame: Frame, sun: Sun) {
     ])
   }
 
-  write(edit frame, margin, 3 + rules.size, [
+  write(edit frame, margin, 2 + rules.size, [
     Sprite.dancer.run(),
     ink("◆◆◆", palette.gold),
     ink("    Your cape only shines in the sun. Try the keys below, then set off."),
   ])
 
+  for index, line in contest_rules() { write(edit frame, margin, 3 + rules.size + index, line) }
+
   suns = Sun.all.map(each => choice(each.name, palette.paper, is_on: each == sun))
   centered(
     edit frame,
-    8,
+    10,
     [
       ink("Enter", palette.gold),
       ink(" start the parade      "),
@@ -51,4 +55,19 @@ pub fn draw(edit frame: Frame, sun: Sun) {
       ink(" time of day "),
     ] + suns,
   )
+}
+
+fn contest_rules() -> List<List<Run>> {
+  (bronze, silver, gold) = (Medal.bronze.least, Medal.silver.least, Medal.gold.least)
+  [
+    [
+      Run { text: "[", style: sprites.booth },
+      Sprite.watching.run(),
+      Run { text: "]", style: sprites.booth },
+      ink("     While you're in a block, flash its judge with the cape and each arm"),
+    ],
+    Part.all.map(part => ink("★ ", palette.sequins(part)))
+      + [ink("   for three ribbons. Dazzle a drummer there, and they're taken back.")],
+    [ink("         {bronze} ribbons earn a bronze medal, {silver} silver and {gold} gold.")],
+  ]
 }

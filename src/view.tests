@@ -1,6 +1,7 @@
 // A Session runs the view with no terminal.
 
 import extra/tui
+import ./city { Sun }
 import ./dances
 import ./route
 
@@ -269,6 +270,17 @@ test "the route ends with a map that has each block's own applause under its nam
   expect game.screen().contains("s late")
 }
 
+test "the keys of a perfect dance bring a map with every ribbon and the gold medal" {
+  (sun, applause) = each((Sun.morning, 1250), (Sun.midday, 794), (Sun.evening, 896))
+  var game = Game.in_morning()
+  game.press("t".repeat(Int(sun)))
+  game.dance(dances.perfect(sun))
+  game.finish()
+  map = game.screen()
+  expect map.contains(" {applause} applause · ") and map.contains("right on time")
+  expect map.contains("27 of 27 ribbons ·  gold medal") and map.count("★ ★ ★") == 9
+}
+
 test "a parade that dazzled nobody is on time" {
   var game = Game.new()
   game.app.parade.pose.facing = game.app.parade.sun.bearing
@@ -308,11 +320,21 @@ test "t changes the time of day, but only before the start" {
   expect game.app.parade.sun == :midday and game.app.stage == :marching
 }
 
+test "the title explains the judges and the medals, with no line cut short" {
+  var game = Game.in_morning()
+  screen = game.screen()
+  expect screen.contains(
+    "[oo]     While you're in a block, flash its judge with the cape and each arm"
+  )
+  expect screen.contains("for three ribbons. Dazzle a drummer there, and they're taken back.")
+  expect screen.contains("12 ribbons earn a bronze medal, 18 silver and 24 gold.")
+}
+
 test "the title marks the sun that's chosen" {
   var game = Game.at_title()
   for name in ["evening", "morning", "midday"] {
     game.press("t")
-    expect game.frame().runs()[8].filter(run => run.style.reverse).map(run => run.text)
+    expect game.frame().runs()[10].filter(run => run.style.reverse).map(run => run.text)
       == [" {name} "]
   }
 }
