@@ -20,6 +20,8 @@ pub table judge_of(block: Block) -> Tile {
 
 pub const all_ribbons = Block.all.size * Part.all.size
 
+pub type Ribbons = Int where 0 <= it <= all_ribbons
+
 // A medal takes at least this many ribbons.
 pub table Medal | least: Int {
   bronze        | 12
@@ -66,7 +68,7 @@ pub fn Contest.new() -> Contest { Contest { cards: List.filled(Block.all.size, C
 
 pub fn Contest.card(self, block: Block) -> Card { @cards[Int(block)] }
 
-pub fn Contest.total(self) -> Int { @cards.sum(card => card.ribbons.list().size) }
+pub fn Contest.total(self) -> Ribbons { @cards.sum(card => card.ribbons.list().size) }
 
 // Passes one tick, in which the dancer is in block `here`. The crowd has already seen these beams.
 pub fn Contest.watch(edit self, beams: [Beam], crowd: Crowd, here: Block, is_band_dazzled: Bool) {

@@ -1,0 +1,58 @@
+// Keeps the record book in its file, which other games may be using too.
+import io
+import ./book { Book, Score }
+import ./city { Sun }
+
+// A book takes under 200 bytes. This keeps the game from loading some other, huge file.
+const max_book_bytes = 64 * 1024
+
+// How long to wait for another game's save. The screen stands still meanwhile, and a game that's
+// been suspended could keep its turn for ever.
+const patience = 3s
+
+// What there is to say about one sun's records. Where `now` is more than `was`, this parade broke a
+// record, and it's been saved.
+pub type Standing = kept(was: Score, now: Score) | not_saved(Score) | unreadable | no_home
+
+// `file` is none if the player has no home folder, and named no file.
+pub fn look_up(file: Path?, sun: Sun) -> Standing {
+  path = file else return :no_home
+  records = (load(path) else return :unreadable).records(sun)
+  :kept(records, records)
+}
+
+// Returns none if the file can't be read, or isn't a record book.
+fn load(path: Path) -> Book? {
+  contents = {
+    // Reading a pipe or a terminal could wait for ever.
+    if io.stat(path) is some(found) and found.kind is not :file { return none }
+    io.read(path, max_book_bytes)
+  } catch e {
+    return if e.reason is :missing { book.decode([]) } else { none }
+  }
+
+  book.decode(contents)
+}
+
+type NotABook {}
+
+// Measures a finished parade against the book as it stands, and saves any record that it broke.
+pub fn enter(file: Path?, sun: Sun, score: Score) -> Standing {
+  path = file else return :no_home
+  var was = (load(path) else return :unreadable).records(sun)
+  if was.best_of(score) == was { return :kept(was, was) }
+
+  // Another game may have saved since that look, so the book is read again, under a lock.
+  io.update(path, max_book_bytes, wait: patience, contents => {
+    latest = book.decode(contents else []) else fail NotABook {}
+    was = latest.records(sun)
+    latest.after(sun, score).encode()
+  }) catch e {
+    return match e {
+      NotABook(_) => :unreadable
+      io.Error(_) => :not_saved(was)
+    }
+  }
+
+  :kept(was, was.best_of(score))
+}
