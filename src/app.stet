@@ -1,12 +1,21 @@
 // Which screen the player is on, and the parade behind it.
+import ./book { Score }
 import ./city { Sun }
 import ./crowd { is_fresh, keeps_cheers }
 import ./parade { Parade }
+import ./records { Standing }
 
 // The map shows in the last two. While it's `just_finished`, the player can't leave it.
 pub type Stage = rehearsing | marching | paused | just_finished | finished
 
-pub type App { pub readonly stage: Stage = :rehearsing, pub parade: Parade }
+pub type App {
+  pub readonly stage: Stage = :rehearsing,
+  pub parade: Parade,
+  // This sun's records, for the title or the map. It's none until the book has been consulted.
+  pub readonly standing: Standing? = none,
+  // How long the map was kept waiting for the book.
+  pub readonly time_to_save: Duration = 0s,
+}
 
 pub fn App.new(sun: Sun) -> App {
   claim is_new_visit(result, sun)
@@ -42,9 +51,22 @@ pub fn App.tick(edit self) {
     :rehearsing => @parade.pose.tick()
     :marching => {
       @parade.tick()
-      if @parade.is_over() { @stage = :just_finished }
+      if @parade.is_over() { (@stage, @standing) = (:just_finished, none) }
     }
     :paused | :just_finished | :finished => {}
+  }
+}
+
+// Looks up the records once for each title, and enters a finished parade once for each map.
+pub fn App.consult_book(edit self, file: Path?) {
+  if @standing is not none { return }
+  if @stage is :rehearsing {
+    @standing = records.look_up(file, @parade.sun)
+  } else if @stage is :just_finished {
+    started = Clock.monotonic()
+    score = Score { applause: @parade.crowd.applause(), ribbons: @parade.contest.total() }
+    @standing = records.enter(file, @parade.sun, score)
+    @time_to_save = Clock.monotonic() - started
   }
 }
 

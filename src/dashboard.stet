@@ -1,11 +1,13 @@
 // The rows above and below the street: the score, the band, the ribbons, and the keys.
 import extra/tui { Color, Frame, Run, Style }
 import ./band
-import ./city
+import ./book { Score, no_score }
+import ./city { Sun }
 import ./contest { Change, Medal, Parts, all_ribbons }
 import ./costume { Part }
 import ./palette
 import ./parade { Parade }
+import ./records { Standing }
 import ./route { Block }
 
 pub fn ink(text: Str, color: Color = palette.paper) -> Run {
@@ -114,6 +116,33 @@ pub fn ribbon_look(part: Part, held: Parts) -> (Text, Color) {
 
 pub fn medal_badge(medal: Medal) -> Run {
   choice("{medal.name} medal", palette.metal(medal), is_on: true)
+}
+
+// The line about one sun's records, for the title and the map.
+pub fn record_line(sun: Sun, standing: Standing) -> List<Run> {
+  match standing {
+    :kept(was, now) => both_records(sun, was, now)
+    :not_saved(was) => [ink("Records weren't saved. ", palette.pain)] + both_records(sun, was, was)
+    :unreadable => [
+      ink("Records can't be kept: the file can't be read as a record book", palette.pain),
+    ]
+    :no_home => [
+      ink("Records can't be kept: there's no home folder. Try --records FILE", palette.pain),
+    ]
+  }
+}
+
+fn both_records(sun: Sun, was: Score, now: Score) -> List<Run> {
+  heading = if now == no_score { "No {sun.name} records yet: " } else { "The {sun.name} records: " }
+  [ink(heading, palette.faint)]
+    + record("{now.applause} applause", is_new: now.applause > was.applause)
+    + [ink(" · ")]
+    + record(now.ribbons.with_noun("ribbon", "ribbons"), is_new: now.ribbons > was.ribbons)
+}
+
+fn record(text: Str, is_new: Bool) -> List<Run> {
+  if not is_new { return [ink(text)] }
+  [ink("{text} "), choice("NEW RECORD", palette.delight, is_on: true)]
 }
 
 pub fn draw_keys(edit frame: Frame, parade: Parade, way_out: Str) {

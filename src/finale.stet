@@ -6,6 +6,7 @@ import ./crowd { spectators_per_block }
 import ./dashboard { centered, ink, write }
 import ./palette
 import ./parade { Parade }
+import ./records { Standing }
 import ./route { Block }
 import ./tally { Tally }
 
@@ -44,7 +45,7 @@ fn Grid.crossing(self, x: Int, y: Int) -> (Int, Int) {
   (@left + x * @block_columns, @top + y * @block_rows)
 }
 
-pub fn draw(edit frame: Frame, parade: Parade) {
+pub fn draw(edit frame: Frame, parade: Parade, standing: Standing) {
   tallies = tally.by_block(parade.crowd.people.values())
 
   // The labels need 18 columns to the right, and the summary and the legend need 11 rows.
@@ -57,6 +58,7 @@ pub fn draw(edit frame: Frame, parade: Parade) {
   dashboard.clear(edit frame)
   draw_summary(edit frame, top, parade, tallies)
   centered(edit frame, top + 2, ribbon_summary(parade.contest.total()))
+  centered(edit frame, top + 3, dashboard.record_line(parade.sun, standing))
   for block in Block.all {
     draw_block(edit frame, grid, block, tallies[Int(block)], parade.contest.card(block).ribbons)
   }

@@ -1,5 +1,8 @@
+import ./book { no_score }
 import ./city { Sun }
 import ./costume { Pose }
+
+const no_records: Standing = :kept(no_score, no_score)
 
 // She rocks back and forth, so some blocks go well and others badly.
 fn rocked_parade(sun: Sun, is_open: Bool) -> Parade {
@@ -68,7 +71,7 @@ test "each block on the route is shaded by its own applause, and the totals miss
       shades_seen.extend(shades)
       for size in [(80, 23), (121, 37), (255, 90)] {
         var frame = Frame.new(size)
-        draw(edit frame, parade)
+        draw(edit frame, parade, no_records)
         stretches = read_route(frame)
         expect stretches.map(stretch => stretch.arrow) == "→→↑←↑→→↓↓".char_list()
         expect stretches.map(stretch => stretch.shades) == shades.map(shade => Set.of([shade]))
@@ -83,7 +86,7 @@ test "each block on the route is shaded by its own applause, and the totals miss
 
 test "each block's name has a pointer that touches its own stretch of the route" {
   var frame = Frame.new(each((80, 23), (121, 37), (255, 90)))
-  draw(edit frame, rocked_parade(:morning, is_open: each(false, true)))
+  draw(edit frame, rocked_parade(:morning, is_open: each(false, true)), no_records)
   for index, stretch in read_route(frame) {
     title = Block.all[index].title
     (column, row) = place_of(frame, title)
@@ -107,7 +110,7 @@ test "each block's name has a pointer that touches its own stretch of the route"
 
 test "the labels of Grand Ave and Linden Hill have a street between them" {
   var frame = Frame.new(each((80, 23), (121, 37), (255, 90)))
-  draw(edit frame, Parade.new(:morning))
+  draw(edit frame, Parade.new(:morning), no_records)
   street = read_route(frame)[Int(Block.linden)].cells[0].0
   expect place_of(frame, "Linden Hill").0 + "Linden Hill".size
     < street
@@ -161,7 +164,7 @@ test "each block's own ribbons are under its name and score, in their beams' col
   for sun in Sun.all {
     parade = rocked_parade(sun, is_open: true)
     var frame = Frame.new((80, 23))
-    draw(edit frame, parade)
+    draw(edit frame, parade, no_records)
     expect frame.text().contains(" {parade.contest.total()} of 27 ribbons")
     for block in Block.all {
       (column, row) = place_of(frame, block.title)
@@ -194,7 +197,7 @@ test "on a terminal of 15 rows, one block's score doesn't run into another's" {
   parade = rocked_parade(:morning, is_open: true)
   fans = parade.crowd.people.values().filter(fan => fan.block == :grand and fan.cheer is not none)
   var frame = Frame.new((120, 14))
-  draw(edit frame, parade)
+  draw(edit frame, parade, no_records)
   expect frame.text().contains(" {fans.sum(fan => fan.applause())} from {fans.size}/40")
     and frame.text().contains("Linden Hill")
 }
@@ -237,7 +240,7 @@ test "at any size, each name on the map has its own scores, and only the screen'
   for columns in 10..=100 {
     for rows in 0..=30 {
       var frame = Frame.new((columns, rows))
-      draw(edit frame, parade)
+      draw(edit frame, parade, no_records)
       phrases = map_phrases(frame)
       for phrase in phrases {
         above = phrases.filter(other => other.row == phrase.row - 1)

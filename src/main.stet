@@ -1,27 +1,38 @@
-// sequins
+// sequins [--records FILE]
 //
 // Runs the game on the terminal until the player quits.
 import cli
 import io
 import screen_io { ScreenIo }
+import settings
 import terminal
 import extra/term_ui as ui
 import ./app { App }
 import ./view
 
 // Sequins Down the Avenue: sweep sunlight across a parade's crowd, and spare the band.
-data Options is cli.Cli {}
+data Options {
+  records: cli.File?,  // keep the record book in FILE, and not in ~/.sequins-records
+}
+
+Options is cli.Cli { records as "--records FILE" }
+
+// Returns none if no file was named and there's no home folder to be had.
+fn book_file(options: Options) -> Path? {
+  if options.records is some(file) { return file.path() }
+  settings.path("HOME/.sequins-records") catch _ { none }
+}
 
 // How long the program has to finish after a signal such as SIGTERM.
 const time_to_stop = 5s
 
 // Takes over the terminal, runs the view until it ends, and then puts the terminal back.
-fn run_on_screen(edit app: App) -> ui.Ending {
+fn run_on_screen(edit app: App, book: Path?) -> ui.Ending {
   (ending, received) = terminal.full_screen(time_to_stop, screen => with ScreenIo = screen.io() {
     ui.run(
       edit app,
       ui.Options { uses_mouse: false },
-      (edit draft, edit provider) => with ui.View = edit provider { view.show(edit draft) },
+      (edit draft, edit provider) => with ui.View = edit provider { view.show(edit draft, book) },
     )
   })
 
@@ -31,9 +42,9 @@ fn run_on_screen(edit app: App) -> ui.Ending {
 }
 
 fn main() -> u8 {
-  _ = cli.read<Options>("sequins") catch e { return cli.report(e) }
+  options = cli.read<Options>("sequins") catch e { return cli.report(e) }
   var app = App.new(:morning)
-  ending = run_on_screen(edit app) catch e {
+  ending = run_on_screen(edit app, book_file(options)) catch e {
     return io.report(1, "sequins: can't use the terminal: {e}")
   }
 

@@ -1,6 +1,7 @@
 // A player sits at a simulated terminal, types into the real main, and reads what it shows.
 import extra/tui
-import server/scenarios { HostProcess, start_command, wait }
+import server/scenarios { HostProcess, read_file, set_disk_fault, start_command, wait }
+import ./dances
 import ./main
 import ./parade { Parade }
 import ./street
@@ -9,8 +10,8 @@ import ./title
 // The running game, and what its terminal shows after the first `bytes_shown` of its output.
 type Player { game: HostProcess, pane: tui.Pane = tui.Pane.new(80, 24, 0), bytes_shown: Size = 0 }
 
-fn Player.new() -> Player {
-  player = Player { game: start_command("", has_terminal: true) }
+fn Player.new(arguments: Str = "") -> Player {
+  player = Player { game: start_command(arguments, has_terminal: true) }
   wait(100ms)
   player
 }
@@ -37,10 +38,16 @@ fn Player.press_after(self, time: Duration, keys: Str) {
 
 // Returns within 50 ms of the map's appearing. There are thousands of frames on the way, so the
 // terminal is tiny until then.
-fn Player.march_to_map(edit self) {
+fn Player.march_to_map(edit self, dance: Str = "") {
   @resize(10, 2)
   @game.type_text("\r")
-  wait(100s)
+  var time = 0s
+  for press in dances.presses(dance) {
+    @press_after(press.at - time, press.key)
+    time = press.at
+  }
+
+  wait(100s - time)
   while @screen().contains("/9") { wait(25ms) }
   @resize(80, 24)
   wait(25ms)
@@ -101,5 +108,65 @@ test "Ctrl-C and signals still end the game in the map's first second" with scen
     if is_ctrl_c { player.game.type_text("\x03") } else { player.game.signal(:term) }
     expect player.game.wait_for_exit(100ms) == if is_ctrl_c { 130 } else { 143 }
     expect player.screen().is_blank()
+  })
+}
+
+const home = ["HOME=/here"]
+const saved_247 = "The morning records: 247 applause · 3 ribbons"
+
+test "the records are in the home folder by the time that the map appears" with scenarios {
+  set_time_limit(120s)
+  is_ctrl_c = each(true, false)
+  scenarios.run(main.main, autostart: false, settings: home, () => {
+    var player = Player.new()
+    player.march_to_map(dances.three_ribbons)
+    expect player.screen().count("NEW RECORD") == 2
+    if is_ctrl_c { player.press_after(200ms, "\x03") } else { player.game.signal(:kill) }
+    expect player.game.wait_for_exit(100ms) == if is_ctrl_c { 130 } else { 137 }
+    expect read_file(".sequins-records") is not none
+
+    player = Player.new()
+    expect player.screen().contains(saved_247)
+    player = Player.new("--records elsewhere")
+    expect player.screen().contains("No morning records yet")
+  })
+}
+
+test "--records leaves a shopping list as it was, and the game plays as usual" with scenarios {
+  set_time_limit(120s)
+  list = "eggs, milk, sequins\n"
+  scenarios.run(main.main, autostart: false, settings: home, files: [("list", list.bytes)], () => {
+    var player = Player.new("--records list")
+    expect player.screen().contains("Records can't be kept")
+    player.march_to_map(dances.three_ribbons)
+    map = player.screen()
+    expect map.contains(" 247 applause") and map.contains(" 3 of 27 ribbons")
+    expect map.contains("Records can't be kept") and not map.contains("NEW")
+    player.press_after(1s, "q")
+    expect player.game.wait_for_exit(100ms) == 0
+    expect read_file("list") == list and read_file(".sequins-records") is none
+  })
+}
+
+test "with no home folder, the map says so, unless a file was named" with scenarios {
+  set_time_limit(120s)
+  (arguments, words) = each(("", "there's no home folder"), ("--records book", "NEW RECORD"))
+  scenarios.run(main.main, autostart: false, settings: ["HOME="], () => {
+    var player = Player.new(arguments)
+    player.march_to_map(dances.three_ribbons)
+    expect player.screen().contains(words)
+  })
+}
+
+test "a slow save takes nothing off the map's first second" with scenarios {
+  set_time_limit(120s)
+  scenarios.run(main.main, autostart: false, settings: home, () => {
+    var player = Player.new()
+    set_disk_fault(:slow(800ms))
+    player.march_to_map(dances.three_ribbons)
+    for _ in 0..9 { player.press_after(100ms, "q") }
+    expect player.screen().contains("NEW RECORD") and not player.screen().contains("quit")
+    wait(200ms)
+    expect player.screen().contains("march again")
   })
 }

@@ -5,6 +5,7 @@ import ./contest { Medal }
 import ./costume { Part }
 import ./dashboard { centered, choice, ink, write }
 import ./palette
+import ./records { Standing }
 import ./sprites { Sprite }
 
 pub const rows = 12
@@ -18,7 +19,7 @@ const rules: List<(Sprite, Sprite, Str)> = [
   (:sticks_up, :dazzled, "Dazzled drummers slow the march, and a lost groove ♪ muffles cheers."),
 ]
 
-pub fn draw(edit frame: Frame, sun: Sun) {
+pub fn draw(edit frame: Frame, sun: Sun, standing: Standing) {
   dashboard.clear(edit frame)
   centered(edit frame, 0, [
     ink("◆◆ ", palette.sequins(:left_arm)),
@@ -55,6 +56,13 @@ pub fn draw(edit frame: Frame, sun: Sun) {
       ink(" time of day "),
     ] + suns,
   )
+
+  var best = dashboard.record_line(sun, standing)
+  if standing is :kept(_, now) and contest.medal_for(now.ribbons) is some(medal) {
+    best.extend([ink(" "), dashboard.medal_badge(medal)])
+  }
+
+  centered(edit frame, 11, best)
 }
 
 fn contest_rules() -> List<List<Run>> {

@@ -10,15 +10,17 @@ import ./title
 // A key that comes this soon after the finish was meant for the march, so it's dropped.
 const map_hold = 1s
 
-// This runs again after every key or timer, so the state only changes inside a handler.
-pub fn show(edit app: App) {
+// This runs again after every key or timer, so the state only changes inside a handler, or in
+// `consult_book`, which does its work once.
+pub fn show(edit app: App, book_file: Path?) {
   if app.stage is :rehearsing | :marching {
     if ui.every("tick", tick_length) { app.tick() }
     dance(edit app.parade)
   }
 
   if app.stage is :just_finished {
-    if ui.after("map", map_hold) { app.release_map() }
+    // The timer counts from the last tick, and the map only appears once the save is over.
+    if ui.after("map", app.time_to_save + map_hold) { app.release_map() }
 
     // Unless the view takes Ctrl-Z, it suspends the game, and the map leaves the screen.
     _ = ui.is_pressed(:char('z'), mods: :ctrl)
@@ -33,13 +35,18 @@ pub fn show(edit app: App) {
     if app.stage is :marching { app.proceed() } else { ui.quit() }
   }
 
+  app.consult_book(book_file)
   draw(app)
 }
 
 fn draw(app: App) {
   parade = app.parade
+  standing = app.standing else panic("the book is consulted before anything is drawn")
   if app.stage is :rehearsing {
-    ui.canvas(height: :fixed(title.rows), (edit frame) => title.draw(edit frame, parade.sun))
+    ui.canvas(
+      height: :fixed(title.rows),
+      (edit frame) => title.draw(edit frame, parade.sun, standing),
+    )
   } else if app.stage is :marching | :paused {
     ui.canvas(height: :fixed(1), (edit frame) => dashboard.draw_status(edit frame, parade))
     ui.canvas(height: :fixed(1), (edit frame) => dashboard.draw_ribbons(edit frame, parade))
@@ -47,7 +54,7 @@ fn draw(app: App) {
 
   ui.canvas((edit frame) => {
     if app.stage is :just_finished | :finished {
-      finale.draw(edit frame, parade)
+      finale.draw(edit frame, parade, standing)
     } else {
       street.draw(edit frame, parade)
     }

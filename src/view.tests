@@ -1,16 +1,21 @@
 // A Session runs the view with no terminal.
 
+import system { FakeDisk }
 import extra/tui
+import ./book
 import ./city { Sun }
 import ./dances
+import ./records
 import ./route
+
+with Fs, Disk, FileInfo, FileControl = FakeDisk.new()
 
 const up = "\x1b[A"
 const down = "\x1b[B"
 const right = "\x1b[C"
 const left = "\x1b[D"
 
-type Game { app: App, session: ui.Session }
+type Game { app: App, session: ui.Session, book: Path? = "records" }
 
 // The cape is square on to the midday sun.
 fn Game.at_title(size: (Int, Int) = (80, 24)) -> Game {
@@ -28,7 +33,13 @@ fn Game.new() -> Game {
 }
 
 fn Game.frame(edit self) -> tui.Frame {
-  @session.render((edit provider) => with ui.View = edit provider { show(edit @app) })
+  is_save_due = @app.stage is :just_finished and @app.standing is none
+  frame =
+    @session.render((edit provider) => with ui.View = edit provider { show(edit @app, @book) })
+
+  // A session's clock stands still during a save, and a terminal's doesn't.
+  if is_save_due { @session.advance(@app.time_to_save) }
+  frame
 }
 
 fn Game.screen(edit self) -> Text { @frame().text() }
@@ -210,8 +221,8 @@ fn Game.dance(edit self, dance: Str, until: Duration = 1h) {
 }
 
 // The game as it opens.
-fn Game.in_morning() -> Game {
-  var game = Game { app: App.new(:morning), session: ui.Session.new((80, 24)) }
+fn Game.in_morning(book: Path? = "records") -> Game {
+  var game = Game { app: App.new(:morning), session: ui.Session.new((80, 24)), book }
   _ = game.screen()
   game
 }
@@ -459,4 +470,110 @@ test "the map can be drawn at any size" {
       expect game.frame().columns == columns
     }
   }
+}
+
+fn Game.row(edit self, row: Int) -> Text { @screen().lines()[row].words().list().join(" ") }
+
+fn Game.records_at_title(edit self) -> Text {
+  expect @app.stage == :rehearsing
+  @row(11)
+}
+
+// Dances a whole parade, and goes back to the title. Returns what the map said about the records.
+fn Game.records_after(edit self, dance: Str) -> Text {
+  @dance(dance)
+  @finish()
+  line = @row(3)
+  @wait_on_map()
+  expect @row(3) == line
+  @press("\r")
+  line
+}
+
+test "a parade that scores nothing gets no medal, and announces no record" {
+  var game = Game.in_morning()
+  game.dance("")
+  game.finish()
+  expect game.row(1).starts_with("0 applause")
+  expect game.row(2).starts_with("0 of 27 ribbons · 12 short of bronze")
+  expect game.row(3) == "No morning records yet: 0 applause · 0 ribbons"
+}
+
+test "each record is marked when it's broken, and only by a parade that's finished" {
+  var game = Game.in_morning()
+  expect game.records_after(dances.three_ribbons)
+    == "The morning records: 247 applause NEW RECORD · 3 ribbons NEW RECORD"
+
+  game = Game.in_morning()
+  for line in [
+    "The morning records: 247 applause · 3 ribbons",
+    "No midday records yet: 0 applause · 0 ribbons",
+    "No evening records yet: 0 applause · 0 ribbons",
+  ] {
+    expect game.records_at_title() == line
+    game.press("t")
+  }
+
+  expect game.records_after(dances.three_ribbons) == "The morning records: 247 applause · 3 ribbons"
+  expect game.records_after(dances.whirl)
+    == "The morning records: 661 applause NEW RECORD · 3 ribbons"
+
+  game.dance(dances.perfect(:morning))
+  _ = game.status_at(95s)
+  game.press(" r")
+  expect game.records_at_title() == "The morning records: 661 applause · 3 ribbons"
+}
+
+test "a record for ribbons is marked by itself, and the title has the medal that it earned" {
+  _ = records.enter("records", :morning, book.Score { applause: 2000, ribbons: 18 })
+  var game = Game.in_morning()
+  expect game.records_at_title() == "The morning records: 2000 applause · 18 ribbons silver medal"
+  expect game.records_after(dances.perfect(:morning))
+    == "The morning records: 2000 applause · 27 ribbons NEW RECORD"
+}
+
+test "a parade is measured against the book as another game has left it" {
+  var first = Game.in_morning(), second = Game.in_morning()
+  _ = first.records_after(dances.perfect(:morning))
+  expect second.records_after(dances.three_ribbons)
+    == "The morning records: 1250 applause · 27 ribbons"
+  second.press("tt")
+  _ = second.records_after(dances.perfect(:evening))
+
+  var third = Game.in_morning()
+  expect third.records_at_title() == "The morning records: 1250 applause · 27 ribbons gold medal"
+  third.press("tt")
+  expect third.records_at_title() == "The evening records: 896 applause · 27 ribbons gold medal"
+  first.press("tt")
+  expect first.records_at_title() == third.records_at_title()
+}
+
+test "the game says why records can't be kept, and announces none" {
+  Fs.files["list"] = copy "eggs, milk, sequins\n".bytes
+  unreadable = "Records can't be kept: the file can't be read as a record book"
+  no_home = "Records can't be kept: there's no home folder. Try --records FILE"
+  blank = "No morning records yet: 0 applause · 0 ribbons"
+  files: List<Path?> = ["list", none, "nowhere/records"]
+  (index, at_title, on_map) = each(
+    (0, unreadable, unreadable),
+    (1, no_home, no_home),
+    (2, blank, "Records weren't saved. {blank}"),
+  )
+
+  var game = Game.in_morning(files[index])
+  expect game.records_at_title() == at_title
+  game.dance(dances.three_ribbons)
+  game.finish()
+  expect game.row(1).starts_with("247 applause")
+  expect game.row(2).starts_with("3 of 27 ribbons · 9 short of bronze")
+  expect game.row(3) == on_map and not game.screen().contains("NEW")
+  expect Fs.files.keys() == ["list"] and Fs.files["list"] == "eggs, milk, sequins\n".bytes
+}
+
+test "a file that takes the book's place during the march is left alone" {
+  var game = Game.in_morning()
+  game.dance(dances.three_ribbons)
+  Fs.files["records"] = copy "eggs".bytes
+  game.finish()
+  expect game.row(3).starts_with("Records can't be kept") and Fs.files["records"] == "eggs".bytes
 }
