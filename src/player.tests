@@ -170,3 +170,24 @@ test "a slow save takes nothing off the map's first second" with scenarios {
     expect player.screen().contains("march again")
   })
 }
+
+test "a game waits for another's save, but not for ever" with scenarios {
+  set_time_limit(120s)
+  (sync_time, gets_turn) = each((500ms, true), (5s, false))
+  scenarios.run(main.main, autostart: false, settings: home, () => {
+    // They dance alike, so the second finishes while the first is saving the same records.
+    var first = Player.new(), second = Player.new()
+    set_disk_fault(:slow(sync_time))
+    first.resize(10, 2)
+    second.resize(10, 2)
+    first.game.type_text("\rd")
+    second.press_after(200ms, "\rd")
+    wait(3m)
+    first.resize(80, 24)
+    second.resize(80, 24)
+    wait(100ms)
+    expect first.screen().contains("NEW RECORD") and not second.screen().contains("NEW RECORD")
+    expect second.screen().contains("Records weren't saved") == not gets_turn
+    expect second.screen().contains("march again")
+  })
+}
