@@ -91,7 +91,12 @@ fn ribbon_summary(total: Int) -> List<Run> {
   }
 
   key = Part.all.map(part => ink(" ★ {part.title}", palette.sequins(part)))
-  [ink("{total} of {all_ribbons} ribbons", palette.gold), ink(" · "), prize, ink(" ·")] + key
+  [
+    ink("{total} of {all_ribbons} ribbons", palette.gold),
+    ink(" · "),
+    prize,
+    ink(" · key:", palette.faint),
+  ] + key
 }
 
 fn draw_block(edit frame: Frame, grid: Grid, block: Block, score: Tally, ribbons: Parts) {

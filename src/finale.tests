@@ -156,7 +156,7 @@ test "the total of ribbons comes with its medal, or with how many more bronze ne
     (27, "gold medal"),
   )
   expect ribbon_summary(total).map(run => run.text).join("").words().list().join(" ")
-    == "{total} of 27 ribbons · {prize} · ★ cape ★ left arm ★ right arm"
+    == "{total} of 27 ribbons · {prize} · key: ★ cape ★ left arm ★ right arm"
 }
 
 test "each block's own ribbons are under its name and score, in their beams' colors" {
