@@ -1,6 +1,7 @@
 // Which screen the player is on, and the parade behind it.
 import ./book { Score }
 import ./city { Sun }
+import ./contest
 import ./crowd { is_fresh, keeps_cheers }
 import ./parade { Parade }
 import ./records { Standing }
@@ -28,6 +29,7 @@ spec fn is_new_visit(app: App, sun: Sun) -> Bool {
     and app.parade.sun == sun
     and app.parade.progress == 0
     and is_fresh(app.parade.crowd)
+    and contest.is_blank(app.parade.contest)
 }
 
 pub fn App.tick(edit self) {
@@ -44,6 +46,7 @@ pub fn App.tick(edit self) {
     @stage == old @stage
       and @parade.progress == (old @parade).progress
       and identical(@parade.crowd, (old @parade).crowd)
+      and identical(@parade.contest, (old @parade).contest)
   }
 
   match @stage {
@@ -59,6 +62,16 @@ pub fn App.tick(edit self) {
 
 // Looks up the records once for each title, and enters a finished parade once for each map.
 pub fn App.consult_book(edit self, file: Path?) {
+  claim identical(@parade, old @parade) and @stage == old @stage
+
+  // Only a finished parade goes in the book, with its own score, and under its own sun.
+  claim before records.enter(_, sun, score) {
+    old @stage is :just_finished
+      and sun == (old @parade).sun
+      and score.applause == (old @parade).crowd.applause()
+      and score.ribbons == (old @parade).contest.total()
+  }
+
   if @standing is not none { return }
   if @stage is :rehearsing {
     @standing = records.look_up(file, @parade.sun)

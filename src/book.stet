@@ -28,6 +28,17 @@ pub fn Book.records(self, sun: Sun) -> Score {
 }
 
 pub fn Book.after(self, sun: Sun, score: Score) -> Book {
+  // Each of this sun's records is the better of the two, and the other suns' stay as they were.
+  claim every each_sun: Sun {
+    (was, now) = (@records(each_sun), result.records(each_sun))
+    if each_sun == sun {
+      now.applause == max(was.applause, score.applause)
+        and now.ribbons == max(was.ribbons, score.ribbons)
+    } else {
+      now == was
+    }
+  }
+
   match sun {
     :morning => Book { ..self, morning: @morning.best_of(score) }
     :midday => Book { ..self, midday: @midday.best_of(score) }
@@ -35,7 +46,18 @@ pub fn Book.after(self, sun: Sun, score: Score) -> Book {
   }
 }
 
-pub fn Book.encode(self) -> List<u8> { json.encode(self).into_bytes() }
+// No record in `was` is lower in `now`.
+pub spec fn keeps_records(was: Book, now: Book) -> Bool {
+  [(was.morning, now.morning), (was.midday, now.midday), (was.evening, now.evening)].all(
+    ((before, after)) => after.applause >= before.applause and after.ribbons >= before.ribbons
+  )
+}
+
+pub fn Book.encode(self) -> List<u8> {
+  claim decode(result) == self
+
+  json.encode(self).into_bytes()
+}
 
 // Returns none if this isn't a record book. A missing file reads as an empty one.
 pub fn decode(contents: [u8]) -> Book? {

@@ -64,7 +64,16 @@ pub data News { change: Change, age: Size = 0 }
 pub type Contest { cards: List<Card>, pub readonly news: News? = none }
   claim @cards.size == Block.all.size
 
-pub fn Contest.new() -> Contest { Contest { cards: List.filled(Block.all.size, Card {}) } }
+pub fn Contest.new() -> Contest {
+  claim is_blank(result)
+
+  Contest { cards: List.filled(Block.all.size, Card {}) }
+}
+
+// She holds no ribbon, and no flash is under way.
+pub spec fn is_blank(contest: Contest) -> Bool {
+  every block: Block { contest.card(block) == Card {} }
+}
 
 pub fn Contest.card(self, block: Block) -> Card { @cards[Int(block)] }
 
@@ -72,6 +81,10 @@ pub fn Contest.total(self) -> Ribbons { @cards.sum(card => card.ribbons.list().s
 
 // Passes one tick, in which the dancer is in block `here`. The crowd has already seen these beams.
 pub fn Contest.watch(edit self, beams: [Beam], crowd: Crowd, here: Block, is_band_dazzled: Bool) {
+  claim every block: Block {
+    is_judged((old self).card(block), @card(block), block, beams, crowd, here, is_band_dazzled)
+  }
+
   if edit @news is some(news) { news.age += 1 }
 
   card = @card(here)
@@ -95,4 +108,30 @@ pub fn Contest.watch(edit self, beams: [Beam], crowd: Crowd, here: Block, is_ban
 
 fn parts_on(face: Tile, beams: [Beam]) -> Parts {
   parts_where(part => beams.any(beam => beam.mirror.part == part and beam.target() == face))
+}
+
+// All that one tick does to one judge's card. The parade claims it of every judge.
+pub spec fn is_judged(
+  was: Card,
+  now: Card,
+  block: Block,
+  beams: [Beam],
+  crowd: Crowd,
+  here: Block,
+  is_band_dazzled: Bool,
+) -> Bool {
+  face = judge_of(block)
+  is_lit = any beam in beams { beam.end.tile() == face }
+  is_flashed = crowd.people.get(face) is some(judge) and judge.eyes is :flashed(_)
+  every part: Part {
+    is_touched = any beam in beams { beam.mirror.part == part and beam.end.tile() == face }
+    has_passed = was.flash.has(part) and not is_lit
+    now.flash.has(part) == (is_flashed and (was.flash.has(part) or is_touched))
+      and now.ribbons.has(part)
+        == if block == here {
+          not is_band_dazzled and (was.ribbons.has(part) or has_passed)
+        } else {
+          was.ribbons.has(part)
+        }
+  }
 }

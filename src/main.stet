@@ -8,7 +8,12 @@ import settings
 import terminal
 import extra/term_ui as ui
 import ./app { App }
+import ./records
 import ./view
+
+// Nothing else writes a file, so what's proved of a save there covers the whole game.
+claim never uses files except [files.read, records.enter]
+claim never uses records.enter except [App.consult_book]
 
 // Sequins Down the Avenue: sweep sunlight across a parade's crowd, and spare the band.
 data Options {

@@ -1,7 +1,7 @@
 // One visit of the parade, which goes forward a tick at a time.
 import ./band { Band }
 import ./city { Sun }
-import ./contest { Contest }
+import ./contest { Contest, is_judged }
 import ./costume { Mirror, Pose }
 import ./crowd { Crowd, is_fresh, keeps_cheers }
 import ./geometry { Bearing, Tile, turned }
@@ -31,8 +31,18 @@ pub type Parade {
   // Whatever the player does, nobody cheers twice.
   claim every method { keeps_cheers(old @crowd, @crowd) }
 
+  // She never goes back, and nothing changes the ribbons of a block that's behind her.
+  claim every method {
+    @progress >= old @progress and every block: Block {
+      if (Int(block) + 1) * city.block_length <= @progress / progress_per_step and block != :pier {
+        @contest.card(block).ribbons == (old @contest).card(block).ribbons
+      }
+    }
+  }
+
 pub fn Parade.new(sun: Sun) -> Parade {
   claim result.sun == sun and result.progress == 0 and is_fresh(result.crowd)
+  claim contest.is_blank(result.contest)
 
   Parade {
     sun,
@@ -146,6 +156,16 @@ pub fn Parade.tick(edit self) {
         beam.end.tile() == was.tile(@step())
           and (old @band).drummers.all(drummer => drummer.tile(@step()) != beam.mirror.at.tile())
       }
+  }
+
+  // Each judge marks their card by that same light, and by where she and the band are now.
+  claim if not (old self).is_over() {
+    beams = beams_in_tick(old self, self)
+    is_dazzled = any drummer in @band.drummers { drummer.dazzled_for > 0 }
+    every block: Block {
+      (was, now) = ((old @contest).card(block), @contest.card(block))
+      is_judged(was, now, block, beams, @crowd, route.block_at(@step()), is_dazzled)
+    }
   }
 
   // After the finish, nothing changes what the map shows.

@@ -38,12 +38,24 @@ type NotABook {}
 
 // Measures a finished parade against the book as it stands, and saves any record that it broke.
 pub fn enter(file: Path?, sun: Sun, score: Score) -> Standing {
+  claim never uses files except [files.read, io.update]
+
+  // No record is announced unless the save went through.
+  claim if result is :kept(before, after) and after != before { io.update returned _ }
+
   path = file else return :no_home
   var was = (load(path) else return :unreadable).records(sun)
   if was.best_of(score) == was { return :kept(was, was) }
 
   // Another game may have saved since that look, so the book is read again, under a lock.
   io.update(path, max_book_bytes, wait: patience, contents => {
+    // Only a record book is ever replaced, and only by one in which no record is lower.
+    claim if succeeds {
+      book.decode(contents else []) is some(before)
+        and book.decode(result) is some(after)
+        and book.keeps_records(before, after)
+    }
+
     latest = book.decode(contents else []) else fail NotABook {}
     was = latest.records(sun)
     latest.after(sun, score).encode()
