@@ -2,7 +2,7 @@
 
 A terminal game. You lead a parade in a cape of mirrors. Sweep the sunlight across the crowd, and
 keep it out of the eyes of the drummers behind you. The route is nine blocks and takes about 100
-seconds, and it ends with a map of the applause in each block.
+seconds, and it ends with a map of the applause and the ribbons in each block.
 
     stet build
     tmp/main
@@ -32,6 +32,38 @@ The map ignores Enter, Space and `q` for its first second, so a late key can't t
   an open arm may still reach the light. On the inside of a corner, a drummer can cover a panel too.
 - Watch the arrows on the road. At a corner the sun stays put, and the band swings round.
 
+## The contest
+
+One spectator in each block is its judge `[oo]`. When this block's judge is off the screen, an arrow
+at the edge points to them. A judge has three ribbons `★`, for the cape, the left arm and the right
+arm, each in the color of that part's beams.
+
+- When a flash passes from the judge's face, you win the ribbon of each part whose beam touched it.
+  It needn't be the first flash. A glare wins nothing, nor does light during a squint.
+- At that moment you have to be in the judge's block, and no drummer may be dazzled.
+- Dazzle a drummer, and the judge of the block that you're in takes their ribbons back. You can win
+  them again once the band can see.
+- A block's ribbons are settled when you leave it, or finish.
+- 12 ribbons earn a bronze medal, 18 silver and 24 gold. All 27 can be won under each sun.
+
+The second row of the screen has your total and this block's ribbons, and lights up when they change.
+
+## The record book
+
+For each sun, the game keeps the most applause and the most ribbons, as two separate records. Only a
+finished parade counts, and a tie isn't a new record. The title shows the chosen sun's records, and
+the map marks those that you've just broken, which are saved by then.
+
+The book is `.sequins-records` in your home folder, or the file that you name:
+
+    tmp/main --records FILE
+
+It's a line of JSON. To start afresh, delete it or empty it. Several games can share one, and each
+parade is measured against the book as it stands at the finish.
+
+If the file can't be read, or isn't a record book, the game leaves it alone and says that records
+can't be kept. The map also says so if a save fails or you have no home folder. You can still play.
+
 ## What's proved
 
 These hold for every pose and every place on the route. They don't rule out a panic. How long a
@@ -58,6 +90,17 @@ glare, a squint and a dazzle last, and which key does what, is only tested.
 - A sidestep moves her at most one lane, to the side that was asked for, and changes nothing else.
 - The tally for the map gives each block just its own spectators' cheers, and loses none. Which block
   a spectator stands in, and the drawing of the map, are only tested.
+- A parade begins with no ribbons, and rehearsing wins none. On each tick, she wins a ribbon just when
+  a flash that its part touched passes from the judge of the block that she's in, while no drummer is
+  dazzled. She loses that block's ribbons just when one is. She never goes back, and the ribbons of a
+  block that's behind her never change. Who the judges are, where a block begins, the total and the
+  medals are only tested.
+- A save only ever replaces a record book, or an empty or missing file, and with a book that reads
+  back with no record lower. Nothing else in the game writes a file. That saves take turns, and that
+  a kill or a failure leaves a whole book, is only tested.
+- Only a parade that has just finished is entered, with its own score and under its own sun. A record
+  only counts as broken if the save went through. That a better score is saved, and what the title
+  and the map say, are only tested.
 
 ## What's only tested
 
@@ -67,12 +110,16 @@ glare, a squint and a dazzle last, and which key does what, is only tested.
 - **Everyone is within reach.** Under each sun, every step, lane and facing is tried, and each of the
   360 spectators has to be lit by one of them, and cheer.
 - **Whole parades.** A referee traces the light itself through parades that are danced at random, and
-  checks every beam, every cheer and its worth, the pace and the tally. It takes the city, its
-  shadows, the route, the panels' places and the lines of dots from the game.
+  checks every beam, every cheer and its worth, the ribbons, the pace and the tally. It takes the
+  city, its shadows, the route, the judges, the panels' places and the lines of dots from the game.
+- **All 27 ribbons** are won by a known dance under each sun, for a known amount of applause.
+- **The record book,** with games that finish at once, a failing or slow disk, crashes, power cuts,
+  and files that aren't books.
 - **The picture.** Through a parade under each sun, about a hundred frames are read back a cell at a
-  time, for beams, panels, walls, shadows and faces. The status row is checked on every tick.
+  time, for beams, panels, walls, shadows, faces and judges. The arrow to the judge is checked at
+  every step, and both status rows on every tick.
 - **The map.** Its route is followed from start to finish, for each block's shade and name,
-  and the score under each name is checked, on small terminals too.
+  and the score and the ribbons under each name are checked, on small terminals too.
 - **The keys,** including each arrow in every block, and every ASCII key in the map's first second.
   The whole program runs on a simulated terminal, for the sun that it opens with, and for late keys,
   Ctrl-C, Ctrl-Z and a signal on the map.
@@ -82,4 +129,5 @@ glare, a squint and a dazzle last, and which key does what, is only tested.
 ## The code
 
 The rules are in `src/parade.stet` and the modules that it imports, which know nothing of the screen.
-`src/view.stet` has the keys, and imports the modules that draw.
+`src/view.stet` has the keys, and imports the modules that draw. `src/records.stet` reads and saves
+the record book.
