@@ -1,5 +1,12 @@
 # Notes
 
+## Open question
+Should backing up into the block before give her another go at its judge? Rule 11 says that a block's
+ribbons never change once she has left it, and the ticket for `b` doesn't lift that. So she goes back
+the full 16 steps, and can win cheers there, but can't win or lose its ribbons. To retry a judge, she
+has to back up before the end of their block. Reopening a block would also let a dazzle take back
+ribbons that were safe.
+
 ## What must always hold
 1. Every beam leaves its panel as it would a mirror, given where the sun is.
 2. A beam stops at the first thing it hits, and nobody behind that is lit. There's no gap between two
@@ -19,6 +26,9 @@
 13. A saved record is never lowered or lost, even by a second game, a failed save or a kill.
 14. A file that isn't a record book is left untouched, and only a record that was saved is announced.
 15. The contest changes nothing about a dance's beams, cheers, applause or pace.
+16. No parade backs up more than three times, or behind the start.
+17. Backing up changes nothing about the beams, cheers, applause, ribbons or pace of a dance that
+    doesn't use it.
 
 ## Other rules
 - A visit is one whole parade. Marching again is a new visit, and everyone can cheer again.
@@ -56,6 +66,14 @@
   the block, or while a drummer was dazzled. A dazzle on that very tick spoils it.
 - The tick that takes her into a block belongs to that block. The tick that takes her to the finish
   belongs to the last one, so it can still win or lose ribbons there, as it can win a cheer.
+- She has left a block, for rule 11, once she has marched into the next. Backing out of a block doesn't
+  settle it: its ribbons wait as they are, and can be won or lost again when she's back in it.
+- In a settled block, a dazzle takes back no ribbons at all. Its judge still has the bright booth and
+  the arrow, since she's in their block.
+- Backing up keeps the part of a step that she had marched, so a full one always costs 5.6 s.
+- She's only at the very start until the next tick. After that `b` uses one up, even within step 0.
+- Backing up takes no time, so nobody reacts to the beams that the pause shows. A flash that it takes
+  off a face passes on the next tick, and counts like any other, by where she is then.
 - A ribbon that's won or lost is announced for 2 s, or until the next one is.
 - The title reads the book whenever it appears, and whenever the sun is changed.
 - A parade that breaks no record writes nothing, so it has no save that can fail.
