@@ -28,6 +28,7 @@ spec fn is_new_visit(app: App, sun: Sun) -> Bool {
   app.stage is :rehearsing
     and app.parade.sun == sun
     and app.parade.progress == 0
+    and app.parade.back_ups_left == 3
     and is_fresh(app.parade.crowd)
     and contest.is_blank(app.parade.contest)
 }

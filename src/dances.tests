@@ -1,4 +1,5 @@
 // Dances whose results are known. "d 3" means that d is pressed just after the tick at 3 s.
+// For b, the game is paused first, and marches on afterward. Pauses don't count toward the time.
 import ./city { Sun }
 import ./parade { Parade, tick_length }
 
@@ -7,6 +8,9 @@ pub const three_ribbons = "d 3, x 3.5, a 4, z 5.5, s 8.5"
 
 // The same without its last key, so that she goes on to dazzle a drummer and lose them.
 pub const three_lost = "d 3, x 3.5, a 4, z 5.5"
+
+// In the morning it misses the left arm's ribbon in Station Row, and backs up to win it.
+pub const second_go = "d 3, x 3.5, a 4, s 5, b 9, z 9, a 9, s 12.5"
 
 // In the morning it wins 661 applause, and no ribbons.
 pub const whirl = "d 0, z 0, x 0"
@@ -63,6 +67,7 @@ fn perform(edit parade: Parade, key: Str) {
     "d" => parade.pose.spin = :clockwise
     "z" => parade.pose.is_left_open = not parade.pose.is_left_open
     "x" => parade.pose.is_right_open = not parade.pose.is_right_open
+    "b" => parade.back_up()
     "Up" => parade.sidestep(:north)
     "Down" => parade.sidestep(:south)
     "Left" => parade.sidestep(:west)

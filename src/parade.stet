@@ -16,10 +16,14 @@ const progress_per_step = 56
 const full_pace = 8
 const finish_line = route.last_step * progress_per_step
 
+const back_up_steps = 16
+const back_ups_per_parade = 3
+
 pub type Parade {
   pub readonly sun: Sun,
   pub readonly ticks: Size = 0,
   pub readonly progress: Int = 0,
+  pub readonly back_ups_left: Size = back_ups_per_parade,
   pub readonly lane: Lane = 0,
   pub pose: Pose,
   pub readonly crowd: Crowd,
@@ -31,9 +35,15 @@ pub type Parade {
   // Whatever the player does, nobody cheers twice.
   claim every method { keeps_cheers(old @crowd, @crowd) }
 
-  // She never goes back, and nothing changes the ribbons of a block that's behind her.
+  // She can't lose ground without using up a back-up, and she never gets one back.
+  claim every method { @back_ups_left <= old @back_ups_left }
   claim every method {
-    @progress >= old @progress and every block: Block {
+    @progress >= old @progress or @back_ups_left < old @back_ups_left
+  }
+
+  // Nothing changes the ribbons of a block that's behind her.
+  claim every method {
+    every block: Block {
       if (Int(block) + 1) * city.block_length <= @progress / progress_per_step and block != :pier {
         @contest.card(block).ribbons == (old @contest).card(block).ribbons
       }
@@ -42,7 +52,7 @@ pub type Parade {
 
 pub fn Parade.new(sun: Sun) -> Parade {
   claim result.sun == sun and result.progress == 0 and is_fresh(result.crowd)
-  claim contest.is_blank(result.contest)
+  claim contest.is_blank(result.contest) and result.back_ups_left == 3
 
   Parade {
     sun,
@@ -69,7 +79,7 @@ pub fn Parade.dancer_tile(self) -> Tile { route.place(@step(), @lane) }
 
 pub fn Parade.is_over(self) -> Bool { @progress == finish_line }
 
-// How far behind its timetable the march has fallen.
+// How far behind its timetable the march has fallen, by slowing down or by backing up.
 pub fn Parade.delay(self) -> Duration { tick_length * (@ticks - @progress / full_pace) }
 
 pub fn Parade.mirrors(self) -> List<Mirror> { @pose.mirrors(@dancer_tile()) }
@@ -115,6 +125,22 @@ pub fn Parade.sidestep(edit self, toward: Heading) {
   @lane = Lane.of(@lane + to_the_right) else return
 }
 
+// Moves her and the band back along the route. No time passes, so nobody reacts.
+pub fn Parade.back_up(edit self) {
+  claim if old @back_ups_left == 0 or old @progress == 0 {
+    identical(self, old self)
+  } else {
+    @step() == max((old self).step() - 16, 0) and @back_ups_left == old @back_ups_left - 1
+  }
+
+  // Her pose, her lane, the clock, the crowd, the band and the ribbons stay as they are.
+  claim identical(self, Parade { ..old self, progress: @progress, back_ups_left: @back_ups_left })
+
+  if @back_ups_left == 0 or @progress == 0 { return }
+  @back_ups_left -= 1
+  @progress = max(@progress - back_up_steps * progress_per_step, 0)
+}
+
 // Each dazzled drummer takes an eighth off the pace.
 pub fn Parade.pace(self) -> Int { full_pace - @band.dazzled_count() }
 
@@ -128,6 +154,9 @@ pub fn Parade.tick(edit self) {
 
   // However badly she dances, the march never stalls.
   claim @is_over() or @progress > old @progress
+
+  // Marching uses up no back-ups.
+  claim @back_ups_left == old @back_ups_left
 
   claim terminates
 

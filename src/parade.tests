@@ -1,4 +1,5 @@
 import ./costume { Spin }
+import ./dances { danced }
 
 type Step = Int where 0 <= it <= route.last_step
 
@@ -270,4 +271,76 @@ test "under every sun, all forty spectators in every block can be lit, and won" 
 
 test "the crowd is the same in every parade, and under every sun" {
   expect Parade.new(each(Sun.all)).crowd.people == Parade.new(:morning).crowd.people
+}
+
+fn outcome(parade: Parade) -> (Int, Int, Duration) {
+  (parade.crowd.applause(), parade.contest.total(), parade.delay())
+}
+
+test "backing up gives her another go at a judge, and makes the parade late" {
+  var parade = danced(:morning, dances.second_go, 9s)
+  expect parade.step() == 25 and outcome(parade) == (106, 2, 0s)
+  parade.back_up()
+  expect parade.step() == 9 and outcome(parade) == (106, 2, 5.6s) and parade.back_ups_left == 2
+
+  expect danced(:morning, dances.second_go, 9.75s).contest.total() == 2
+  expect danced(:morning, dances.second_go, 9.8s).contest.card(:station).ribbons.left_arm
+  expect outcome(danced(:morning, dances.second_go)) == (266, 3, 5.6s)
+  expect outcome(danced(:morning, dances.second_go.replace("b 9, ", ""))) == (321, 2, 0s)
+}
+
+test "she backs up no further than the start, where trying again uses none up" {
+  var parade = danced(:morning, "", 2s)
+  expect parade.step() == 5
+  for _ in 0..2 {
+    parade.back_up()
+    expect parade.progress == 0 and parade.back_ups_left == 2
+  }
+
+  expect outcome(danced(:morning, "b 2, b 2, d 5, x 5.5, a 6, z 7.5, s 10.5")) == (247, 3, 2s)
+}
+
+test "one tick takes her off the very start" {
+  parade = danced(:morning, "b 0, b 0.05")
+  expect parade.back_ups_left == 2 and parade.delay() >= 50ms
+}
+
+test "she can back up three times, and no more" {
+  dance = "{dances.three_ribbons}, b 20, b 26, b 31, b 37"
+  for (time, from, to, left) in [
+    (20s, 57, 41, 2),
+    (26s, 58, 42, 1),
+    (31s, 56, 40, 0),
+    (37s, 57, 57, 0),
+  ] {
+    var parade = danced(:morning, dance, time)
+    expect parade.step() == from
+    parade.back_up()
+    expect parade.step() == to and parade.back_ups_left == left
+  }
+
+  expect outcome(danced(:morning, dance)) == (247, 3, 16.8s)
+}
+
+test "a dazzle carries on from where it was when she backs up" {
+  dance = "d 0, a 3, s 6.5"
+  var parade = danced(:morning, dance, 7s)
+  expect (parade.step(), parade.band.dazzled_count(), parade.band.groove()) == (12, 2, 1)
+  parade.back_up()
+  expect (parade.progress, parade.band.dazzled_count(), parade.band.groove()) == (0, 2, 1)
+
+  for keys in [dance, "{dance}, b 7"] {
+    expect danced(:morning, keys, 7.2s).band.dazzled_count() > 0
+    expect danced(:morning, keys, 7.25s).band.dazzled_count() == 0
+  }
+}
+
+test "so do a flash and a squint" {
+  // Station Row's judge is flashed at 3.15 s, and the light has become a glare by 3.4 s.
+  judge = contest.judge_of(:station)
+  flashed = danced(:morning, "b 3.2", 3.25s)
+  expect flashed.crowd.people[judge].cheer?.tick == 65 and flashed.contest.total() == 1
+
+  squinting = danced(:morning, "b 3.4", 3.45s)
+  expect squinting.crowd.people[judge].eyes == :squinting(49) and squinting.contest.total() == 0
 }

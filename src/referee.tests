@@ -9,7 +9,7 @@ import ./parade { Parade }
 import ./route { Block, Heading }
 import ./tally { Tally }
 
-type Move = spin(Spin) | step(Heading) | left_arm | right_arm
+type Move = spin(Spin) | step(Heading) | left_arm | right_arm | back_up
 
 // A move, and how many ticks pass before the next.
 data Beat { move: Move, rest: u8 }
@@ -20,6 +20,7 @@ fn perform(edit parade: Parade, move: Move) {
     :step(heading) => parade.sidestep(heading)
     :left_arm => parade.pose.is_left_open = not parade.pose.is_left_open
     :right_arm => parade.pose.is_right_open = not parade.pose.is_right_open
+    :back_up => parade.back_up()
   }
 }
 
@@ -36,18 +37,27 @@ type Referee {
   // What a cheer would be worth on each tick.
   worth: Map<Int, Int> = Map(),
   progress: Int = 0,
+  back_ups: Int = 0,
   ribbons: Set<(Block, Part)> = Set(),
 }
 
 // How many steps behind the dancer each drummer is, and in which lane.
 const ranks = [(6, -2), (6, 0), (6, 2), (8, -1), (8, 1)]
 
+// She may go back 16 steps, or else to the start, three times. At the start it doesn't count.
+fn Referee.note_back_up(edit self) {
+  if @back_ups < 3 and @progress > 0 {
+    @back_ups += 1
+    @progress -= min(@progress, 16 * 56)
+  }
+}
+
 // Looks at the parade just after a tick.
 fn Referee.observe(edit self, parade: Parade) {
   now = parade.ticks
   dazzled = @last_hit.count((_, tick) => now - tick <= 50)
   @progress = min(@progress + 8 - dazzled, 288 * 56)
-  expect parade.progress == @progress
+  expect parade.progress == @progress and parade.back_ups_left == 3 - @back_ups
 
   step = @progress / 56
   drummers = ranks.map(((behind, lane)) => route.place(step - behind, lane))
@@ -153,7 +163,9 @@ fn judge(sun: Sun, routine: [Beat]) -> Parade {
   var referee = Referee { sun, faces: Set.of(parade.crowd.people.keys()) }
   while not parade.is_over() {
     for beat in routine {
+      if parade.is_over() { break }
       perform(edit parade, beat.move)
+      if beat.move is :back_up { referee.note_back_up() }
       for _ in 0..=beat.rest {
         if parade.is_over() { break }
         parade.tick()
