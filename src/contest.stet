@@ -79,14 +79,26 @@ pub fn Contest.card(self, block: Block) -> Card { @cards[Int(block)] }
 
 pub fn Contest.total(self) -> Ribbons { @cards.sum(card => card.ribbons.list().size) }
 
-// Passes one tick, in which the dancer is in block `here`. The crowd has already seen these beams.
-pub fn Contest.watch(edit self, beams: [Beam], crowd: Crowd, here: Block, is_band_dazzled: Bool) {
+// Passes one tick, in which the dancer is in block `here`. That's none if her block's ribbons are
+// already settled. The crowd has already seen these beams.
+pub fn Contest.watch(edit self, beams: [Beam], crowd: Crowd, here: Block?, is_band_dazzled: Bool) {
   claim every block: Block {
     is_judged((old self).card(block), @card(block), block, beams, crowd, here, is_band_dazzled)
   }
 
   if edit @news is some(news) { news.age += 1 }
+  if here is some(block) { @mark_card(block, beams, is_band_dazzled) }
 
+  // Every judge keeps track, since a flash can begin before she enters their block.
+  for block in Block.all {
+    face = judge_of(block)
+    edit flash = @cards[Int(block)].flash
+    is_flashed = crowd.people[face].eyes is :flashed(_)
+    flash = if is_flashed { flash.union(parts_on(face, beams)) } else { Parts {} }
+  }
+}
+
+fn Contest.mark_card(edit self, here: Block, beams: [Beam], is_band_dazzled: Bool) {
   card = @card(here)
   if is_band_dazzled {
     @cards[Int(here)].ribbons = Parts {}
@@ -95,14 +107,6 @@ pub fn Contest.watch(edit self, beams: [Beam], crowd: Crowd, here: Block, is_ban
     won = parts_where(part => card.flash.has(part) and not card.ribbons.has(part))
     @cards[Int(here)].ribbons = card.ribbons.union(won)
     if not won.is_empty() { @news = News { change: :won(won) } }
-  }
-
-  // Every judge keeps track, since a flash can begin before she enters their block.
-  for block in Block.all {
-    face = judge_of(block)
-    edit flash = @cards[Int(block)].flash
-    is_flashed = crowd.people[face].eyes is :flashed(_)
-    flash = if is_flashed { flash.union(parts_on(face, beams)) } else { Parts {} }
   }
 }
 
@@ -117,7 +121,7 @@ pub spec fn is_judged(
   block: Block,
   beams: [Beam],
   crowd: Crowd,
-  here: Block,
+  here: Block?,
   is_band_dazzled: Bool,
 ) -> Bool {
   face = judge_of(block)
@@ -128,7 +132,7 @@ pub spec fn is_judged(
     has_passed = was.flash.has(part) and not is_lit
     now.flash.has(part) == (is_flashed and (was.flash.has(part) or is_touched))
       and now.ribbons.has(part)
-        == if block == here {
+        == if here == some(block) {
           not is_band_dazzled and (was.ribbons.has(part) or has_passed)
         } else {
           was.ribbons.has(part)

@@ -77,6 +77,40 @@ test "a ribbon that was taken back can be won again, once the band can see" {
   expect danced(:morning, dance, 7.25s).band.dazzled_count() == 0
 }
 
+test "backing up wins a missed ribbon only if she hadn't left its block" {
+  // She enters Market Ave at 11.2 s. Either way, her left arm's flash passes at 11.35 s.
+  (time, is_won) = each(("11.15", true), ("11.2", false))
+  dance = "d 3, x 3.5, a 4, s 5, z 11, a 11, b {time}"
+  expect danced(:morning, dance, 11.3s).contest.card(:station).flash.left_arm
+
+  parade = danced(:morning, dance, 11.35s)
+  expect judge(parade, :station).eyes == :watching and parade.band.dazzled_count() == 0
+  expect parade.block() == :station and parade.is_in_settled_block() == not is_won
+  expect parade.contest.card(:station).ribbons.left_arm == is_won
+}
+
+test "back in a block that she had left, a dazzle takes no ribbons from it or from the next" {
+  // She has all of Station Row's and Market Ave's, and then whirls from step 15.
+  dance = "d 3, x 3.5, a 4, z 5.5, d 10.5, b 16.5, b 16.5"
+  parade = danced(:morning, dance, 20s)
+  expect parade.block() == :station and parade.band.dazzled_count() > 0
+  expect parade.contest.total() == 6
+  expect station_history(dance).last() == (5.75s, [:cape, :left_arm, :right_arm])
+}
+
+test "a block that she backed out of is still open when she returns" {
+  dance = "d 3, x 3.5, a 4, z 5.5, d 10.5, s 16.5, b 16.5, d 17, s 19, d 23"
+  for (time, block, held) in [
+    (16.55s, Block.station, 3),
+    (17s, Block.market, 3),
+    (17.05s, Block.market, 0),
+    (26.9s, Block.market, 1),
+  ] {
+    parade = danced(:morning, dance, time)
+    expect parade.block() == block and parade.contest.card(:market).ribbons.list().size == held
+  }
+}
+
 test "all 27 ribbons can be won under each sun" {
   (sun, applause) = each((Sun.morning, 1250), (Sun.midday, 794), (Sun.evening, 896))
   parade = danced(sun, dances.perfect(sun))

@@ -23,6 +23,8 @@ pub type Parade {
   pub readonly sun: Sun,
   pub readonly ticks: Size = 0,
   pub readonly progress: Int = 0,
+  // The most progress that she has made, which is more than she has now if she has backed up.
+  furthest: Int = 0,
   pub readonly back_ups_left: Size = back_ups_per_parade,
   pub readonly lane: Lane = 0,
   pub pose: Pose,
@@ -30,7 +32,10 @@ pub type Parade {
   pub readonly band: Band,
   pub readonly contest: Contest,
 }
-  claim 0 <= @progress <= finish_line
+  claim 0 <= @progress <= @furthest <= finish_line
+
+  // Until she backs up, she's never on old ground, so never in a block that's settled.
+  claim @back_ups_left < 3 or @progress == @furthest
 
   // Whatever the player does, nobody cheers twice.
   claim every method { keeps_cheers(old @crowd, @crowd) }
@@ -41,10 +46,11 @@ pub type Parade {
     @progress >= old @progress or @back_ups_left < old @back_ups_left
   }
 
-  // Nothing changes the ribbons of a block that's behind her.
+  // Nothing changes the ribbons of a block that she has ever marched out of, wherever she is now.
+  claim every method { @furthest == max(old @furthest, @progress) }
   claim every method {
     every block: Block {
-      if (Int(block) + 1) * city.block_length <= @progress / progress_per_step and block != :pier {
+      if (Int(block) + 1) * city.block_length <= @furthest / progress_per_step and block != :pier {
         @contest.card(block).ribbons == (old @contest).card(block).ribbons
       }
     }
@@ -74,6 +80,15 @@ fn opening_facing(sun: Sun) -> Bearing {
 pub fn Parade.step(self) -> Int { @progress / progress_per_step }
 
 pub fn Parade.block(self) -> Block { route.block_at(@step()) }
+
+// Whether she has backed into a block that she had left, whose ribbons can't change any more.
+pub fn Parade.is_in_settled_block(self) -> Bool {
+  claim result
+    == (@block() != :pier
+      and (Int(@block()) + 1) * city.block_length <= @furthest / progress_per_step)
+
+  @block() != route.block_at(@furthest / progress_per_step)
+}
 
 pub fn Parade.dancer_tile(self) -> Tile { route.place(@step(), @lane) }
 
@@ -191,9 +206,10 @@ pub fn Parade.tick(edit self) {
   claim if not (old self).is_over() {
     beams = beams_in_tick(old self, self)
     is_dazzled = any drummer in @band.drummers { drummer.dazzled_for > 0 }
+    here = if @is_in_settled_block() { none } else { some(route.block_at(@step())) }
     every block: Block {
       (was, now) = ((old @contest).card(block), @contest.card(block))
-      is_judged(was, now, block, beams, @crowd, route.block_at(@step()), is_dazzled)
+      is_judged(was, now, block, beams, @crowd, here, is_dazzled)
     }
   }
 
@@ -203,13 +219,15 @@ pub fn Parade.tick(edit self) {
   if @is_over() { return }
   @ticks += 1
   @progress = min(@progress + @pace(), finish_line)
+  @furthest = max(@furthest, @progress)
   @pose.tick()
 
   beams = @beams()
   lit = beams.map(beam => beam.target())
   @band.watch(lit, @step())
   @crowd.watch(lit, Cheer { applause: @cheer_worth(lit.size), tick: @ticks })
-  @contest.watch(beams, @crowd, @block(), is_band_dazzled: @band.dazzled_count() > 0)
+  here = if @is_in_settled_block() { none } else { some(@block()) }
+  @contest.watch(beams, @crowd, here, is_band_dazzled: @band.dazzled_count() > 0)
 }
 
 // A tick's light is traced once everyone has moved, and before anyone has reacted to it.

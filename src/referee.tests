@@ -38,6 +38,7 @@ type Referee {
   worth: Map<Int, Int> = Map(),
   progress: Int = 0,
   back_ups: Int = 0,
+  blocks_entered: Set<Int> = Set(),
   ribbons: Set<(Block, Part)> = Set(),
 }
 
@@ -75,7 +76,10 @@ fn Referee.observe(edit self, parade: Parade) {
 
   @worth[now] = targets.size.clamp(1, @groove(now))
 
-  @award_ribbons(Block.all[min(step / 32, 8)], now)
+  // Once she has been in the next block, this one's ribbons are settled.
+  here = min(step / 32, 8)
+  @blocks_entered.add(here)
+  if not @blocks_entered.has(here + 1) { @award_ribbons(Block.all[here], now) }
   expect parade.contest.total() == @ribbons.size
   for (block, part) in @ribbons { expect parade.contest.card(block).ribbons.has(part) }
 }
@@ -214,6 +218,19 @@ test "so does rocking the cape with both arms open, which wins some of the ribbo
   arms = [Beat { move: :left_arm, rest: 0 }, Beat { move: :right_arm, rest: 0 }]
   parade = judge(each(Sun.all), arms + List.filled(200, rocking).flat_map(beats => beats))
   expect 0 < parade.contest.total() < 27
+}
+
+test "so does rocking it and backing up, round a corner or by more than a block" {
+  rocking = [
+    Beat { move: :spin(:counterclockwise), rest: 19 },
+    Beat { move: :spin(:clockwise), rest: 19 },
+  ]
+  arms = [Beat { move: :left_arm, rest: 0 }, Beat { move: :right_arm, rest: 0 }]
+  before = List.filled(each(7, 13), rocking).flat_map(beats => beats)
+  after = List.filled(200, rocking).flat_map(beats => beats)
+  parade =
+    judge(each(Sun.all), arms + before + List.filled(4, Beat { move: :back_up, rest: 0 }) + after)
+  expect parade.back_ups_left == 0
 }
 
 test "so does any other routine" (sun: Sun, opening: Beat, rest: List<Beat>) {
