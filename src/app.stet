@@ -113,6 +113,14 @@ pub fn App.proceed(edit self) {
   }
 }
 
+// She can only back up in a pause, which goes on afterward.
+pub fn App.back_up(edit self) {
+  claim @stage == old @stage
+  claim @stage is :paused or identical(self, old self)
+
+  if @stage is :paused { @parade.back_up() }
+}
+
 pub fn App.restart(edit self) {
   claim is_new_visit(self, (old @parade).sun)
 

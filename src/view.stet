@@ -29,6 +29,7 @@ pub fn show(edit app: App, book_file: Path?) {
   if ui.is_pressed(:enter) or ui.is_pressed(:char(' ')) { app.proceed() }
   if app.stage is :rehearsing and is_typed('t') { app.choose_next_sun() }
   if app.stage is :paused and is_typed('r') { app.restart() }
+  if is_typed('b') { app.back_up() }
 
   // q is next to a, so during the march it only pauses.
   if app.stage is not :just_finished and is_typed('q') {
@@ -65,6 +66,7 @@ fn draw(app: App) {
     :marching => dashboard.draw_keys(edit frame, parade, "Space pause")
     :paused => dashboard.draw_menu(edit frame, "PAUSED", [
       ("Space", "march on"),
+      ("b", "back up ({parade.back_ups_left} left)"),
       ("r", "start over"),
       ("q", "quit"),
     ])

@@ -212,6 +212,7 @@ fn Game.dance(edit self, dance: Str, until: Duration = 1h) {
   for press in dances.presses(dance).filter(press => press.at < until) {
     _ = @status_at(press.at)
     @press(match press.key {
+      "b" => " b "
       "Up" => up
       "Down" => down
       "Left" => left
@@ -576,4 +577,113 @@ test "a file that takes the book's place during the march is left alone" {
   Fs.files["records"] = copy "eggs".bytes
   game.finish()
   expect game.row(3).starts_with("Records can't be kept") and Fs.files["records"] == "eggs".bytes
+}
+
+fn pause_row(times: Int) -> Text {
+  "PAUSED   Space march on   b back up ({times} left)   r start over   q quit"
+}
+
+// Dances in the morning until this time, and pauses.
+fn Game.paused_at(time: Duration, dance: Str) -> Game {
+  var game = Game.in_morning()
+  game.dance(dance, until: time)
+  _ = game.status_at(time)
+  game.press(" ")
+  game
+}
+
+test "b backs up in a pause, which goes on, and shows the new place with its beams" {
+  var game = Game.paused_at(9s, dances.second_go)
+  expect game.app.parade.step() == 25 and game.keys_offered() == pause_row(3)
+  pose = game.app.parade.pose
+  game.press(each("b", "B"))
+  game.wait(20)
+  expect game.app.parade.step() == 9 and game.keys_offered() == pause_row(2)
+  expect game.row(0).contains("Applause 106 ") and game.row(1).starts_with("Ribbons 2/27")
+
+  // The picture is that of a parade that has just marched to step 9, but for the crowd's faces.
+  var marched = dances.danced(:morning, "", 3.4s)
+  marched.pose = pose
+  var frame = tui.Frame.new((80, 21))
+  street.draw(edit frame, marched)
+  expect has_beam(game.street())
+  expect without_faces(game.screen().lines()[2..23].join("\n"))
+    == without_faces(frame.text().lines().join("\n"))
+}
+
+fn without_faces(picture: Str) -> Text {
+  picture.replace("^^", "oo").replace("><", "oo").replace("OO", "oo")
+}
+
+test "a parade that backed up is late, and sets records like any other" {
+  var game = Game.in_morning()
+  game.dance(dances.second_go)
+  game.finish()
+  expect game.row(1).starts_with("266 applause") and game.row(1).ends_with("· 5.6s late")
+  expect game.row(3) == "The morning records: 266 applause NEW RECORD · 3 ribbons NEW RECORD"
+}
+
+test "it earns a medal like any other, too" {
+  var game = Game.in_morning()
+  game.dance("{dances.perfect(:morning)}, b 100")
+  game.finish()
+  expect game.row(1).ends_with("· 5.6s late")
+  expect game.row(2).starts_with("27 of 27 ribbons · gold medal")
+}
+
+test "at the very start, b does nothing and uses none up" {
+  var game = Game.paused_at(2s, "")
+  game.press("b")
+  at_start = game.screen()
+  game.press("b")
+  expect game.screen() == at_start and game.keys_offered() == pause_row(2)
+}
+
+test "all three can be used in one pause, and she keeps her lane and her pose" {
+  var game = Game.paused_at(39s, dances.perfect(:morning))
+  before = game.app.parade
+  expect before.lane != 0 and game.row(0).contains("Bakers Lane")
+  for (step, times) in [(95, 2), (79, 1), (63, 0), (63, 0)] {
+    game.press("b")
+    expect game.app.parade.step() == step and game.keys_offered() == pause_row(times)
+  }
+
+  expect game.app.parade.lane == before.lane and game.app.parade.pose == before.pose
+  expect game.row(0).contains("Market Ave")
+}
+
+test "each new parade has three, after the map or after r" {
+  var game = Game.paused_at(37s, "{dances.three_ribbons}, b 20, b 26, b 31")
+  game.press("b")
+  expect game.app.parade.step() == 57 and game.keys_offered() == pause_row(0)
+  if each(true, false) {
+    game.press(" ")
+    game.finish()
+    expect game.row(1).starts_with("247 applause") and game.row(1).ends_with("· 16.8s late")
+    game.wait_on_map()
+    game.press("\r")
+  } else {
+    game.press("r")
+  }
+
+  game.press("\r ")
+  expect game.keys_offered() == pause_row(3)
+}
+
+fn Game.ignores(edit self, keys: Str) -> Bool {
+  (screen, progress) = (@screen(), @app.parade.progress)
+  @press(keys)
+  @screen() == screen and @app.parade.progress == progress and @app.parade.back_ups_left == 3
+}
+
+test "b does nothing at the title, during the march or on the map" {
+  var game = Game.in_morning()
+  expect game.ignores("bB")
+  game.press("\r")
+  _ = game.status_at(9s)
+  expect game.ignores("bB")
+  game.finish()
+  expect game.ignores("bB")
+  game.wait_on_map()
+  expect game.ignores("bB") and game.app.stage == :finished
 }
