@@ -68,8 +68,8 @@ ribbons that were safe.
   belongs to the last one, so it can still win or lose ribbons there, as it can win a cheer.
 - She has left a block, for rule 11, once she has marched into the next. Backing out of a block doesn't
   settle it: its ribbons wait as they are, and can be won or lost again when she's back in it.
-- In a settled block, a dazzle takes back no ribbons at all. Its judge still has the bright booth and
-  the arrow, since she's in their block.
+- In a settled block, a dazzle takes back no ribbons at all. The row of ribbons says "Settled" in
+  place of "Here". Its judge still has the bright booth and the arrow, since she's in their block.
 - Backing up keeps the part of a step that she had marched, so a full one always costs 5.6 s.
 - She's only at the very start until the next tick. After that `b` uses one up, even within step 0.
 - Backing up takes no time, so nobody reacts to the beams that the pause shows. A flash that it takes

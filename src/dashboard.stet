@@ -80,7 +80,11 @@ pub fn draw_ribbons(edit frame: Frame, parade: Parade) {
   total = "{parade.contest.total()}/{all_ribbons}"
   var runs: List<Run> = [
     Run { text: " Ribbons {total.pad_end(6)}", style },
-    ink(" Here ", palette.faint),
+    if parade.is_in_settled_block() {
+      ink(" Settled ", palette.pain)
+    } else {
+      ink(" Here ", palette.faint)
+    },
   ]
   for part in Part.all {
     (glyph, color) = ribbon_look(part, held)

@@ -110,3 +110,13 @@ test "nothing is announced for longer, or for a flash or a dazzle that changes n
   frame = ribbon_row(danced(:morning, dance, time))
   expect frame.text().trim_end().ends_with("right arm") and columns_in(frame, palette.night) == 80
 }
+
+test "the row says so while she's back in a block whose ribbons are settled" {
+  // The announcement is of Market Ave's last ribbon, which she won just before backing out.
+  (time, words) = each(
+    (16.55s, "Settled ★ cape ★ left arm ★ right arm RIGHT ARM RIBBON WON!"),
+    (16.8s, "Here ★ cape ★ left arm ★ right arm RIGHT ARM RIBBON WON!"),
+  )
+  parade = danced(:morning, "d 3, x 3.5, a 4, z 5.5, d 10.5, s 16.5, b 16.5", time)
+  expect ribbon_row(parade).text().words().list().join(" ") == "Ribbons 6/27 {words}"
+}
