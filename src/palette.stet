@@ -14,6 +14,7 @@ pub const uniform: Color = :rgb(44, 92, 214)
 pub const groove: Color = :rgb(130, 170, 255)
 pub const alarm: Color = :rgb(226, 32, 44)
 pub const judge: Color = :rgb(136, 36, 240)
+pub const other_judge: Color = :rgb(66, 48, 92)
 
 pub const sunny_road: Color = :rgb(84, 78, 76)
 pub const sunny_sidewalk: Color = :rgb(130, 123, 110)

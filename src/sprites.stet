@@ -19,8 +19,21 @@ pub fn Sprite.run(self) -> Run {
   Run { text: @glyphs, style: Style { color: @ink, background: @fill, bold: true } }
 }
 
-// A judge has a face like anyone's, with a booth in this style on each side of it.
-pub const booth = Style { color: palette.paper, background: palette.judge, bold: true }
+// A judge has a face like anyone's, with a side of their booth on each side of it.
+pub data Booth { left: Str, right: Str, style: Style }
+
+// Only the judge of the block that she's in has the bright one.
+pub const bright_booth = Booth {
+  left: "[",
+  right: "]",
+  style: Style { color: palette.paper, background: palette.judge, bold: true },
+}
+
+pub const quiet_booth = Booth {
+  left: "(",
+  right: ")",
+  style: Style { color: palette.faint, background: palette.other_judge },
+}
 
 pub fn of_spectator(person: Spectator) -> Sprite {
   match person.eyes {

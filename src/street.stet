@@ -8,7 +8,7 @@ import ./light { Beam }
 import ./palette
 import ./parade { Parade }
 import ./route { Block }
-import ./sprites { Sprite }
+import ./sprites { Booth, Sprite }
 
 // `corner` is the tile at the top left of the frame.
 data Camera { corner: Tile, sun: Sun }
@@ -25,7 +25,8 @@ pub fn draw(edit frame: Frame, parade: Parade) {
 
   // A booth stops no light, so beams and panels are drawn over it.
   for block in Block.all {
-    camera.put_beside(edit frame, judge_of(block), "[", "]", sprites.booth)
+    booth = booth_of(block, parade)
+    camera.put_beside(edit frame, judge_of(block), booth.left, booth.right, booth.style)
   }
 
   draw_beams(edit frame, camera, beams)
@@ -40,6 +41,10 @@ pub fn draw(edit frame: Frame, parade: Parade) {
   })
 
   point_to_judge(edit frame, camera.cell(judge_of(parade.block())), camera.cell(sun))
+}
+
+fn booth_of(block: Block, parade: Parade) -> Booth {
+  if block == parade.block() { sprites.bright_booth } else { sprites.quiet_booth }
 }
 
 // The column and row of a tile's left half, which may be outside the frame.
@@ -181,7 +186,7 @@ fn draw_people(edit frame: Frame, camera: Camera, parade: Parade) {
   for tile, person in parade.crowd.people {
     camera.put_sprite(edit frame, tile, sprites.of_spectator(person))
     if person.cheer is some(cheer) and parade.ticks - cheer.tick < waving_ticks {
-      draw_waving(edit frame, camera, tile, parade.ticks - cheer.tick)
+      draw_waving(edit frame, camera, parade, tile, parade.ticks - cheer.tick)
     }
   }
 
@@ -191,10 +196,10 @@ fn draw_people(edit frame: Frame, camera: Camera, parade: Parade) {
   }
 }
 
-fn draw_waving(edit frame: Frame, camera: Camera, tile: Tile, ticks: Int) {
+fn draw_waving(edit frame: Frame, camera: Camera, parade: Parade, tile: Tile, ticks: Int) {
   (left, right) = if ticks / 5 % 2 == 0 { (`\`, "/") } else { ("~", "~") }
-  if Block.all.any(block => judge_of(block) == tile) {
-    style = Style { ..sprites.booth, color: palette.delight }
+  if Block.all.first_where(block => judge_of(block) == tile) is some(block) {
+    style = Style { ..booth_of(block, parade).style, color: palette.delight }
     return camera.put_beside(edit frame, tile, left, right, style)
   }
 
@@ -258,5 +263,5 @@ fn point_to_judge(edit frame: Frame, judge: (Int, Int), sun: (Int, Int)) {
     row += if row == 0 { 1 } else { -1 }
   }
 
-  frame.put(column, row, label, sprites.booth)
+  frame.put(column, row, label, sprites.bright_booth.style)
 }

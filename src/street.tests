@@ -1,4 +1,5 @@
 // Reads the picture back a cell at a time, and holds it to the rules.
+import ./dances
 import ./route { Heading }
 import ./spectator { Spectator }
 
@@ -85,12 +86,26 @@ fn is_waving_at(parade: Parade, spot: Spot) -> Bool {
   parade.crowd.people.get(neighbor)?.cheer is some(cheer) and parade.ticks - cheer.tick < 30
 }
 
+data BoothSide { glyph: Char, fill: Color }
+
 // The side of a judge's booth that belongs in this cell, if one does.
-fn booth_at(spot: Spot) -> Char? {
-  for block in Block.all {
+fn booth_at(parade: Parade, spot: Spot) -> BoothSide? {
+  for index, block in Block.all {
     judge = judge_of(block)
-    if spot == Spot { column: 2 * judge.x - 1, row: judge.y } { return '[' }
-    if spot == Spot { column: 2 * judge.x + 2, row: judge.y } { return ']' }
+    is_here = index == min(parade.step() / 32, 8)
+    (left, right, fill) = if is_here {
+      ('[', ']', palette.judge)
+    } else {
+      ('(', ')', palette.other_judge)
+    }
+
+    if spot == Spot { column: 2 * judge.x - 1, row: judge.y } {
+      return BoothSide { glyph: left, fill }
+    }
+
+    if spot == Spot { column: 2 * judge.x + 2, row: judge.y } {
+      return BoothSide { glyph: right, fill }
+    }
   }
 
   none
@@ -193,7 +208,7 @@ test "the walls and shadows that are drawn are the ones that the light meets" {
     for spot, cell in picture.cells {
       tile = spot.tile()
       is_finish_line = tile.y == 64 and 92 <= tile.x <= 100
-      is_booth = cell.style.background == palette.judge and booth_at(spot) is not none
+      is_booth = booth_at(parade, spot)?.fill == cell.style.background
       if people.has(tile) or is_finish_line or is_booth { continue }
 
       (ground, is_shady) = (city.ground(tile), city.is_in_shadow(parade.sun, tile))
@@ -285,20 +300,58 @@ test "the sun is drawn on the side that its light comes from" {
 
 test "the judges, and nobody else, stand in booths, which only light and panels can hide" {
   set_time_limit(120s)
-  var sides_seen = Set<Spot>()
+  var sides_seen = Set<Spot>(), quiet_sides_seen = Set<Spot>()
   watch_parade((parade, picture) => {
     for spot, cell in picture.cells {
       is_light = cell.glyph is '\u{2800}'..='\u{28ff}' | '✶' | '◆' | '◇'
-      is_booth = cell.style.background == palette.judge
-      expect is_booth == (booth_at(spot) is not none and not is_light)
+      is_booth = [palette.judge, palette.other_judge].has(cell.style.background)
+      side = booth_at(parade, spot)
+      expect is_booth == (side is not none and not is_light)
       if is_booth {
-        expect cell.glyph == booth_at(spot) or is_waving_at(parade, spot)
-        sides_seen.add(spot)
+        // Only the booth of the block that she's in is bright, even while its judge waves.
+        is_bright = cell.style.background == palette.judge
+        expect cell.style.background == side?.fill and cell.style.bold == is_bright
+        expect cell.glyph == side?.glyph or is_waving_at(parade, spot)
+        if is_bright { sides_seen.add(spot) } else { quiet_sides_seen.add(spot) }
       }
     }
   })
 
-  expect sides_seen.size == 2 * 9
+  expect sides_seen.size == 2 * 9 and quiet_sides_seen.size >= 2 * 7
+}
+
+// What's drawn on each side of this block's judge.
+fn Picture.booth(self, block: Block) -> List<(Char, Color)> {
+  judge = judge_of(block)
+  [2 * judge.x - 1, 2 * judge.x + 2].map(column => {
+    cell = @cells[Spot { column, row: judge.y }]
+    (cell.glyph, cell.style.background)
+  })
+}
+
+// The street has 21 rows of a terminal that's 80 by 24.
+fn picture_at(time: Duration, dance: Str) -> Picture {
+  Picture(dances.danced(:morning, dance, time), (80, 21))
+}
+
+test "a judge's booth goes quiet when she leaves their block, and is bright if she backs into it" {
+  bright = [('[', palette.judge), (']', palette.judge)]
+  quiet = [('(', palette.other_judge), (')', palette.other_judge)]
+  in_market = picture_at(17s, dances.three_ribbons)
+  expect in_market.booth(:market) == bright and in_market.judge_mark is none
+
+  in_chapel = picture_at(23.5s, dances.three_ribbons)
+  expect in_chapel.booth(:market) == quiet
+  (arrow, spot) = in_chapel.judge_mark else panic("Chapel St's judge is out of sight")
+  expect arrow == '↑' and spot.tile().x == judge_of(:chapel).x
+
+  back_in_market = picture_at(23.55s, "{dances.three_ribbons}, b 23.5")
+  expect back_in_market.booth(:market) == bright and back_in_market.judge_mark is none
+}
+
+test "a judge who cheers from another block waves from a quiet booth" {
+  picture = Picture(dances.danced(:morning, dances.three_ribbons, 5.2s), (201, 21))
+  expect picture.booth(:market) == [('\\', palette.other_judge), ('/', palette.other_judge)]
 }
 
 const arrow_ways = Map.of_pairs([

@@ -67,11 +67,12 @@ pub fn draw(edit frame: Frame, sun: Sun, standing: Standing) {
 
 fn contest_rules() -> List<List<Run>> {
   (bronze, silver, gold) = (Medal.bronze.least, Medal.silver.least, Medal.gold.least)
+  booth = sprites.bright_booth
   [
     [
-      Run { text: "[", style: sprites.booth },
+      Run { text: booth.left, style: booth.style },
       Sprite.watching.run(),
-      Run { text: "]", style: sprites.booth },
+      Run { text: booth.right, style: booth.style },
       ink("     While you're in a block, flash its judge with the cape and each arm"),
     ],
     Part.all.map(part => ink("★ ", palette.sequins(part)))
