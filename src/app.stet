@@ -117,6 +117,9 @@ pub fn App.proceed(edit self) {
 pub fn App.back_up(edit self) {
   claim @stage == old @stage
   claim @stage is :paused or identical(self, old self)
+  claim if @stage is :paused and (old @parade).back_ups_left > 0 {
+    @parade.step() == max((old @parade).step() - 16, 0)
+  }
 
   if @stage is :paused { @parade.back_up() }
 }

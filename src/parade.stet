@@ -33,6 +33,7 @@ pub type Parade {
   pub readonly contest: Contest,
 }
   claim 0 <= @progress <= @furthest <= finish_line
+  claim @back_ups_left <= 3
 
   // Until she backs up, she's never on old ground, so never in a block that's settled.
   claim @back_ups_left < 3 or @progress == @furthest
