@@ -19,6 +19,7 @@ It's laid out for a UTF-8 terminal of at least 80 by 24, and a larger one shows 
 | Arrows | Sidestep across the street |
 | Enter or Space | Start, pause, carry on, or march again |
 | `t` | Before the start, choose the morning, midday or evening sun. Morning is the easiest |
+| `b` | In a pause, back up 16 steps for another go. You can do it three times in a parade |
 | `r` | In a pause, start over |
 | `q` | Quit. During the march, the first press only pauses |
 
@@ -31,19 +32,23 @@ The map ignores Enter, Space and `q` for its first second, so a late key can't t
 - A panel `◆` goes dark `◇` in a building's shadow, or when it's turned from the sun. A sidestep or
   an open arm may still reach the light. On the inside of a corner, a drummer can cover a panel too.
 - Watch the arrows on the road. At a corner the sun stays put, and the band swings round.
+- Backing up moves you and the band, and nothing else. Nobody cheers a second time, and the ground
+  that you march again makes the parade late. It still earns medals and records.
 
 ## The contest
 
-One spectator in each block is its judge `[oo]`. When this block's judge is off the screen, an arrow
-at the edge points to them. A judge has three ribbons `★`, for the cape, the left arm and the right
-arm, each in the color of that part's beams.
+One spectator in each block is its judge. This block's has a bright booth `[oo]`, and the others have
+quiet ones `(oo)`. When this block's judge is off the screen, an arrow at the edge points to them. A
+judge has three ribbons `★`, for the cape, the left arm and the right arm, each in the color of that
+part's beams.
 
 - When a flash passes from the judge's face, you win the ribbon of each part whose beam touched it.
   It needn't be the first flash. A glare wins nothing, nor does light during a squint.
 - At that moment you have to be in the judge's block, and no drummer may be dazzled.
 - Dazzle a drummer, and the judge of the block that you're in takes their ribbons back. You can win
   them again once the band can see.
-- A block's ribbons are settled when you leave it, or finish.
+- A block's ribbons are settled when you march out of it, or finish. Backing into it doesn't reopen
+  them, so if you miss a judge, back up before the end of their block.
 - 12 ribbons earn a bronze medal, 18 silver and 24 gold. All 27 can be won under each sun.
 
 The second row of the screen has your total and this block's ribbons, and lights up when they change.
@@ -78,8 +83,8 @@ glare, a squint and a dazzle last, and which key does what, is only tested.
 - On each tick of the march, a spectator or a drummer is lit just when a beam ends on them.
 - Light on rested eyes is a flash. A spectator cheers when the first flash has passed, and at no
   other time. Light that lasts as long as a glare ends in a squint, which wears off with rest.
-- Once a spectator has cheered, no tick, sidestep or pause repeats or changes the cheer. Starting over
-  brings a fresh crowd.
+- Once a spectator has cheered, no tick, sidestep, pause or back-up repeats or changes the cheer.
+  Starting over brings a fresh crowd.
 - Light dazzles the drummer that it reaches, and a drummer is dazzled only by a beam from a panel
   that's clear of the band.
 - The march keeps its full pace while no drummer is dazzled, is slower while one is, and moves
@@ -88,13 +93,17 @@ glare, a squint and a dazzle last, and which key does what, is only tested.
 - The map is held when it comes, and marching again does nothing until it's released. That the hold
   lasts a second, and that quitting waits for it too, is only tested.
 - A sidestep moves her at most one lane, to the side that was asked for, and changes nothing else.
+- Backing up takes her 16 steps back, or to the start and never behind it, and uses up one of the
+  three that each parade begins with. Nothing else about the parade changes. With none left, at the
+  very start or outside a pause, it does nothing. She can't go back without using one up, and never
+  regains one. How late that makes the parade is only tested.
 - The tally for the map gives each block just its own spectators' cheers, and loses none. Which block
   a spectator stands in, and the drawing of the map, are only tested.
 - A parade begins with no ribbons, and rehearsing wins none. On each tick, she wins a ribbon just when
   a flash that its part touched passes from the judge of the block that she's in, while no drummer is
-  dazzled. She loses that block's ribbons just when one is. She never goes back, and the ribbons of a
-  block that's behind her never change. Who the judges are, where a block begins, the total and the
-  medals are only tested.
+  dazzled. She loses that block's ribbons just when one is. The exception is a block that she has ever
+  marched out of, whose ribbons never change, even if she backs into it. Who the judges are, where a
+  block begins, the total and the medals are only tested.
 - A save only ever replaces a record book, or an empty or missing file, and with a book that reads
   back with no record lower. Nothing else in the game writes a file. That saves take turns, and that
   a kill or a failure leaves a whole book, is only tested.
@@ -109,14 +118,15 @@ glare, a squint and a dazzle last, and which key does what, is only tested.
   crowd and the band are checked for where they stand.
 - **Everyone is within reach.** Under each sun, every step, lane and facing is tried, and each of the
   360 spectators has to be lit by one of them, and cheer.
-- **Whole parades.** A referee traces the light itself through parades that are danced at random, and
-  checks every beam, every cheer and its worth, the ribbons, the pace and the tally. It takes the
-  city, its shadows, the route, the judges, the panels' places and the lines of dots from the game.
+- **Whole parades.** A referee traces the light itself through parades that are danced at random, with
+  and without backing up. It checks every beam, every cheer and its worth, the ribbons, the pace and
+  the tally. It takes the city, its shadows, the route, the judges, the panels' places and the lines
+  of dots from the game.
 - **All 27 ribbons** are won by a known dance under each sun, for a known amount of applause.
 - **The record book,** with games that finish at once, a failing or slow disk, crashes, power cuts,
   and files that aren't books.
 - **The picture.** Through a parade under each sun, about a hundred frames are read back a cell at a
-  time, for beams, panels, walls, shadows, faces and judges. The arrow to the judge is checked at
+  time, for beams, panels, walls, shadows, faces and booths. The arrow to the judge is checked at
   every step, and both status rows on every tick.
 - **The map.** Its route is followed from start to finish, for each block's shade and name,
   and the score and the ribbons under each name are checked, on small terminals too.
