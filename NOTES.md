@@ -33,7 +33,7 @@ ribbons that were safe.
 ## Other rules
 - A visit is one whole parade. Marching again is a new visit, and everyone can cheer again.
 - Light that stays on a face for 0.3 s is a glare. A step of the march takes 0.35 s, so a beam has to
-  be swept to win a cheer.
+  be swept to win a cheer, unless backing up cuts short the step that she leaves or lands in.
 - The cheer comes when the flash has passed, and its worth is reckoned at that moment.
 - A flash that's still on a face at the finish wins nothing, since it hasn't passed.
 - Light is traced 20 times a second. A sweep can skip a face that's more than about 14 tiles away,

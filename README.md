@@ -134,7 +134,7 @@ glare, a squint and a dazzle last, and which key does what, is only tested.
   The whole program runs on a simulated terminal, for the sun that it opens with, and for late keys,
   Ctrl-C, Ctrl-Z and a signal on the map.
 - **The balance.** Robot dancers check that careful dancing beats whirling, and that a pose that's
-  held all the way wins nothing.
+  held all the way, with no backing up, wins nothing.
 
 ## The code
 
