@@ -71,45 +71,66 @@ can't be kept. The map also says so if a save fails or you have no home folder. 
 
 ## What's proved
 
-These hold for every pose and every place on the route. They don't rule out a panic. How long a
-glare, a squint and a dazzle last, and which key does what, is only tested.
+These hold for every pose and every place on the route, though they don't rule out a crash. They
+count time in ticks, and the game aims at 20 a second. Some things that they all rely on are only
+tested: that ticks keep time with the clock, which key does what, what the screen shows, and where
+the panels, people, shadows and blocks are.
 
-- A panel throws a beam just when it's out of the shadows, turned toward the sun and not on a
-  drummer's tile, and the beam leaves at the angle at which the light came in. Where panels, drummers
-  and shadows are is only tested.
+**The light**
+
+- A panel throws a beam just when it's out of the shadows, turned toward the sun and not covered by a
+  drummer. The beam leaves at the angle at which the light came in.
 - A beam's path has no gaps and always ends. It stops at the first building, spectator or drummer on
-  it, whatever they've seen or done, and it never slips between two that stand corner to corner. It
-  lights what stopped it. That the path is straight, and which corners it cuts, is only tested.
-- On each tick of the march, a spectator or a drummer is lit just when a beam ends on them.
-- Light on rested eyes is a flash. A spectator cheers when the first flash has passed, and at no
-  other time. Light that lasts as long as a glare ends in a squint, which wears off with rest.
-- Once a spectator has cheered, no tick, sidestep, pause or back-up repeats or changes the cheer.
-  Starting over brings a fresh crowd.
-- Light dazzles the drummer that it reaches, and a drummer is dazzled only by a beam from a panel
-  that's clear of the band.
-- The march keeps its full pace while no drummer is dazzled, is slower while one is, and moves
-  forward at every tick until the end, when the map comes. That's counted in ticks. That they keep
-  time with the clock is only tested.
-- The map is held when it comes, and marching again does nothing until it's released. That the hold
-  lasts a second, and that quitting waits for it too, is only tested.
-- A sidestep moves her at most one lane, to the side that was asked for, and changes nothing else.
-- Backing up takes her 16 steps back, or to the start and never behind it, and uses up one of the
-  three that each parade begins with. Nothing else about the parade changes. With none left, at the
-  very start or outside a pause, it does nothing. She can't go back without using one up, and never
-  regains one. How late that makes the parade is only tested.
-- The tally for the map gives each block just its own spectators' cheers, and loses none. Which block
-  a spectator stands in, and the drawing of the map, are only tested.
-- A parade begins with no ribbons, and rehearsing wins none. On each tick, she wins a ribbon just when
-  a flash that its part touched passes from the judge of the block that she's in, while no drummer is
-  dazzled. She loses that block's ribbons just when one is. The exception is a block that she has ever
-  marched out of, whose ribbons never change, even if she backs into it. Who the judges are, where a
-  block begins, the total and the medals are only tested.
-- A save only ever replaces a record book, or an empty or missing file, and with a book that reads
-  back with no record lower. Nothing else in the game writes a file. That saves take turns, and that
-  a kill or a failure leaves a whole book, is only tested.
-- Only a parade that has just finished is entered, with its own score and under its own sun. A record
-  only counts as broken if the save went through. That a better score is saved, and what the title
-  and the map say, are only tested.
+  it, and never slips between two that stand corner to corner. That the path is straight, and which
+  corners it cuts, is only tested.
+- During the march, a spectator or a drummer is lit just when a beam ends on them.
+
+**The crowd and the band.** How long a glare, a squint and a dazzle last is only tested.
+
+- Brief light on someone who isn't squinting is a flash. Light that stays is a glare, and brings a
+  squint, which wears off once the light has gone.
+- A spectator cheers when their first flash has passed, and at no other time. What the cheer is worth
+  is only tested.
+- Once a spectator has cheered, nothing in that parade repeats or changes the cheer, not even backing
+  up. Starting over brings a fresh crowd.
+- A beam dazzles the drummer that it reaches, and nothing else does, not even a panel's touch.
+
+**The march**
+
+- It keeps its full pace while no drummer is dazzled, and is slower while one is. It moves forward at
+  every tick until the end, when the map comes.
+- A sidestep moves you at most one lane, to the side that you asked for, and changes nothing else.
+- Backing up takes you 16 steps back, or to the start and never behind it, and changes nothing else
+  about the parade. With none left, at the very start or outside a pause, it does nothing. How late
+  it makes the parade is only tested.
+- Each parade has three back-ups. You can't go back without using one up, and you never regain one.
+
+**The ribbons.** Who the judges are, the total and the medals are only tested.
+
+- A parade begins with no ribbons, and rehearsing wins none.
+- Once you've marched out of a block, its ribbons are settled. They never change, even if you back
+  into it.
+- Until then, you win a part's ribbon just when a flash that the part touched passes from the judge,
+  while you're in their block and no drummer is dazzled.
+- You lose ribbons just when a drummer is dazzled, and only those of the unsettled block that you're
+  in.
+
+**The map**
+
+- Each block is credited with just its own spectators' cheers, and none is lost.
+- When the map comes, you can't march again until a wait is over. That the wait lasts a second, and
+  that it holds for quitting too, is only tested.
+
+**The record book**
+
+- Only a parade that has just finished is entered, with its own score and under its own sun. Adding
+  up that score, and that a better one is saved, are only tested.
+- A record only counts as broken if the save went through.
+- A save lowers no record in the book that it reads, and what it writes can be read back. That saves
+  take turns, and that a kill or a failure leaves a whole book, is only tested.
+- A save leaves a file alone unless the game takes it for a record book, or it's empty. Telling a
+  book from a damaged one, or from some other file, is only tested.
+- Nothing but a save writes a file.
 
 ## What's only tested
 
