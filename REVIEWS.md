@@ -54,3 +54,60 @@ All but the last of these used the built program, on a real terminal.
   300 by 90, and the pace by the clock at six sizes.
 - **In tests that I didn't commit.** A `b` at every tick of the three perfect dances. That this
   block's judge, or the arrow to them, shows at every step, under each sun, at six sizes.
+
+## 2027-01-07, a second look, at 0cbb144
+
+I found no new bug. The code hasn't changed since the review above, so its bug and its four questions
+are still open.
+
+### For the owner to decide
+
+1. **A dazzle in a settled block can cost the next block's ribbons.** In the morning, dance `d` 3,
+   `x` 3.5, `a` 4, `z` 5.5, `d` 10.5, `s` 16.5, `a` 22.5, `s` 29, `a` 36.5, `b` 37. She holds one
+   ribbon of Bakers Lane, and backs into Chapel St, where the row says "Settled". She dazzles the band
+   there, for the last time at 40.3. At 41.9 she's back in Bakers Lane before that has worn off, and
+   goes from 10 ribbons to 9. That's the rule that README.md calls proved. But the title says "Dazzle
+   a drummer there", and NOTES.md says "In a settled block, a dazzle takes back no ribbons at all".
+   Should a dazzle that she carries into a block take its ribbons? If so, those two could say it.
+2. **A slow connection slows the march, even at 80 by 24.** It's like the bug above, but takes no held
+   key and no huge terminal. Dance `d` 0 in the morning, which takes 121 s on a fast terminal. On a
+   pseudo-terminal that was read slowly, it took these times:
+
+   | Terminal | Read at about | The parade took |
+   |-|-|-|
+   | 80 by 24, 256 colors | 28 KB/s | 206 s |
+   | 120 by 35, 256 colors | 79 KB/s | 138 s |
+   | 200 by 50, true color | 167 KB/s | 181 s |
+   | 200 by 50, true color | 104 KB/s | 290 s |
+
+   I read the map at the two larger sizes. The score was the same, and it said "20.3s late", as it
+   does after 121 s. I don't call this a bug, since the other choice is to march on through frames
+   that the player never sees. Which is wanted?
+3. **The title doesn't warn of a book that can never be saved.** With `--records book/`, or
+   `--records=~/book`, whose `~` bash leaves as it is, the title says "No morning records yet". The
+   player only learns otherwise on the map, when that parade's record is lost. Should the title say
+   that the book's folder is missing?
+4. **With NO_COLOR, nothing says which part a beam comes from,** though each part has its own ribbon.
+   All the beams and panels look alike. Shadows, faces and booths keep their own glyphs. Is that enough?
+
+### What I tried
+
+All but the last of these used the built program, on a pseudo-terminal.
+
+- **Whole dances by the clock.** The perfect dance under each sun won its 27 ribbons and its known
+  applause. The ticket's case 2 came out as given, and a `b` after one tick made her "0.1s late".
+- **Terminals.** Ten settings of TERM, NO_COLOR, a whole parade in 16 colors, a size of 0 by 0, a slow
+  line, and the map at 81 by 25 and 132 by 43. Stopping the game between its last ticks left the map
+  its full second.
+- **Keys that aren't hers.** Other terminals' arrows and function keys, a paste, bad UTF-8, escape
+  sequences that are cut short, and 1,200 arrows at once. None was taken for a letter.
+- **A real save that's interrupted.** A kill before the sync, at the rename and after it, a failed sync
+  or rename, and a limit on file size. Each left a whole book, with no record lowered. If only the
+  folder's sync fails, the map says "Records weren't saved", though they were. SIGTERM or SIGHUP
+  during a slow save drops that parade's record, and Ctrl-C lets the save finish.
+- **The book's place.** Paths with `..`, a leading dash or bytes that aren't UTF-8, a linked home
+  folder, and a folder that's made or swapped during the march. A private book stayed private, a
+  reformatted one was read, and neighbors named like lock or backup files were left alone.
+- **In tests that I didn't commit.** From 80 by 24 to 240 by 73, the sun's label never covers this
+  block's judge during the march. None of 600 poses that were held all the way won anything. No two
+  marchers ever share a tile.
