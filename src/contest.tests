@@ -111,6 +111,38 @@ test "a block that she backed out of is still open when she returns" {
   }
 }
 
+// From the start of a morning's dance, the times of the ticks after which this is true.
+fn times_when(dance: Str, until: Duration, is_so: fn(Parade) -> Bool) -> List<Duration> {
+  var times = List<Duration>()
+  _ = follow(:morning, dance, until, parade => {
+    if is_so(parade) { times.push(time_of(parade)) }
+  })
+
+  times
+}
+
+fn has_light_on_band(parade: Parade) -> Bool {
+  parade.beams().any(beam => parade.band.tiles(parade.step()).has(beam.target()))
+}
+
+test "a dazzle that's wearing off takes no ribbons from the block that she marches back into" {
+  dance = "{dances.opening}, a 36.5, b 37"
+  expect times_when(dance, 47.35s, has_light_on_band).last() == 40.3s
+  expect danced(:morning, dance, 41.85s).is_in_settled_block()
+  expect danced(:morning, dance, 41.9s).block() == :bakers
+  expect times_when(dance, 47.35s, now => now.band.dazzled_count() > 0).last() == 42.75s
+  for (time, held) in [
+    (37s, 10),
+    (41.9s, 10),
+    (46.7s, 10),
+    (46.75s, 11),
+    (47.35s, 11),
+    (47.4s, 9),
+  ] {
+    expect danced(:morning, dance, time).contest.total() == held
+  }
+}
+
 test "all 27 ribbons can be won under each sun" {
   (sun, applause) = each((Sun.morning, 1250), (Sun.midday, 794), (Sun.evening, 896))
   parade = danced(sun, dances.perfect(sun))

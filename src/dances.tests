@@ -12,6 +12,9 @@ pub const three_lost = "d 3, x 3.5, a 4, z 5.5"
 // In the morning it misses the left arm's ribbon in Station Row, and backs up to win it.
 pub const second_go = "d 3, x 3.5, a 4, s 5, b 9, z 9, a 9, s 12.5"
 
+// In the morning it has won the first three blocks' nine ribbons by its last key.
+pub const opening = "d 3, x 3.5, a 4, z 5.5, d 10.5, s 16.5, a 22.5, s 29"
+
 // In the morning it wins 661 applause, and no ribbons.
 pub const whirl = "d 0, z 0, x 0"
 
