@@ -2,7 +2,7 @@
 import ./band { Band }
 import ./city { Sun }
 import ./contest { Contest, is_judged }
-import ./costume { Mirror, Pose }
+import ./costume { Mirror, Part, Pose }
 import ./crowd { Crowd, is_fresh, keeps_cheers }
 import ./geometry { Bearing, Tile, turned }
 import ./light { Beam, Scene }
@@ -211,6 +211,22 @@ pub fn Parade.tick(edit self) {
     every block: Block {
       (was, now) = ((old @contest).card(block), @contest.card(block))
       is_judged(was, now, block, beams, @crowd, here, is_dazzled)
+    }
+  }
+
+  // She loses a ribbon just when a beam lands on a drummer while she's in its unsettled block.
+  claim if not (old self).is_over() {
+    is_hit = any drummer in (old @band).drummers {
+      lands_on(beams_in_tick(old self, self), drummer.tile(@step()))
+    }
+
+    every block: Block {
+      every part: Part {
+        if (old @contest).card(block).ribbons.has(part) {
+          is_lost = not @contest.card(block).ribbons.has(part)
+          is_lost == (is_hit and block == @block() and not @is_in_settled_block())
+        }
+      }
     }
   }
 

@@ -4,6 +4,7 @@
 import ./city { Sun }
 import ./contest
 import ./costume { Mirror, Part, Pose, Spin }
+import ./dances
 import ./geometry { Dot, Tile }
 import ./parade { Parade }
 import ./route { Block, Heading }
@@ -85,10 +86,8 @@ fn Referee.observe(edit self, parade: Parade) {
 }
 
 fn Referee.award_ribbons(edit self, here: Block, now: Int) {
-  if @last_hit.any((_, tick) => now - tick < 50) {
-    @ribbons.retain(((block, _)) => block != here)
-    return
-  }
+  if @last_hit.any((_, tick) => tick == now) { @ribbons.retain(((block, _)) => block != here) }
+  if @last_hit.any((_, tick) => now - tick < 50) { return }
 
   var rested_at = 0
   for spell in (@spells.get(contest.judge_of(here)) else return) {
@@ -236,6 +235,51 @@ test "so does rocking it and backing up, round a corner or by more than a block"
 test "so does any other routine" (sun: Sun, opening: Beat, rest: List<Beat>) {
   set_time_limit(120s)
   _ = judge(sun, [opening] + rest)
+}
+
+table move_for(key: Str) -> Move {
+  "a"    => :spin(:counterclockwise)
+  "s"    => :spin(:still)
+  "d"    => :spin(:clockwise)
+  "z"    => :left_arm
+  "x"    => :right_arm
+  "Up"   => :step(:north)
+  "Down" => :step(:south)
+  "Left" => :step(:west)
+  else   => panic("no perfect dance has {key}")
+}
+
+// A perfect dance's first ticks. Random routines seldom hold any ribbons to lose.
+fn perfect_start(sun: Sun, ticks: Int) -> List<Beat> {
+  var beats = List<Beat>(), move = Move.spin(:still), since = 0
+  for press in dances.presses(dances.perfect(sun)) {
+    tick = press.at.ms() / 50
+    if tick >= ticks { break }
+    beats.push(Beat { move, rest: u8(tick - since - 1) })
+    (move, since) = (move_for(press.key), tick)
+  }
+
+  beats + [Beat { move, rest: u8(ticks - since - 1) }]
+}
+
+// A perfect dance lasts 2,016 ticks.
+type Tick = Int where 1 <= it < 2016
+
+test "so does backing up anywhere in a perfect dance, whatever she does next" (
+  sun: Sun,
+  tick: Tick,
+  rest: u8,
+  next: List<Beat>,
+) {
+  set_time_limit(120s)
+  _ = judge(sun, perfect_start(sun, tick) + [Beat { move: :back_up, rest }] + next)
+}
+
+test "so does backing up early in each block, and whirling" {
+  set_time_limit(120s)
+  start = perfect_start(:morning, 224 * each(1..9) + 68)
+  whirl = Beat { move: :spin(each(Spin.clockwise, Spin.counterclockwise)), rest: 255 }
+  _ = judge(:morning, start + [Beat { move: :back_up, rest: 0 }, whirl])
 }
 
 test "a pose that's held all the way wins no cheer at all" (sun: Sun, pose: Pose) {
