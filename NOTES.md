@@ -1,12 +1,5 @@
 # Notes
 
-## Open question
-Should backing up into the block before give her another go at its judge? Rule 11 says that a block's
-ribbons never change once she has left it, and the ticket for `b` doesn't lift that. So she goes back
-the full 16 steps, and can win cheers there, but can't win or lose its ribbons. To retry a judge, she
-has to back up before the end of their block. Reopening a block would also let a dazzle take back
-ribbons that were safe.
-
 ## What must always hold
 1. Every beam leaves its panel as it would a mirror, given where the sun is.
 2. A beam stops at the first thing it hits, and nobody behind that is lit. There's no gap between two
@@ -29,6 +22,7 @@ ribbons that were safe.
 16. No parade backs up more than three times, or behind the start.
 17. Backing up changes nothing about the beams, cheers, applause, ribbons or pace of a dance that
     doesn't use it.
+18. She loses ribbons just when a beam lands on a drummer while she's in their unsettled block.
 
 ## Other rules
 - A visit is one whole parade. Marching again is a new visit, and everyone can cheer again.

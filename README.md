@@ -45,8 +45,9 @@ part's beams.
 - When a flash passes from the judge's face, you win the ribbon of each part whose beam touched it.
   It needn't be the first flash. A glare wins nothing, nor does light during a squint.
 - At that moment you have to be in the judge's block, and no drummer may be dazzled.
-- Dazzle a drummer, and the judge of the block that you're in takes their ribbons back. You can win
-  them again once the band can see.
+- When a beam lands on a drummer, even one who's already dazzled, the judge of the block that you're
+  in takes their ribbons back. A dazzle that's only wearing off takes none. You can win them again
+  once the band can see.
 - A block's ribbons are settled when you march out of it, or finish. Backing into it doesn't reopen
   them, so if you miss a judge, back up before the end of their block.
 - 12 ribbons earn a bronze medal, 18 silver and 24 gold. All 27 can be won under each sun.
@@ -112,8 +113,8 @@ the panels, people, shadows and blocks are.
   into it.
 - Until then, you win a part's ribbon just when a flash that the part touched passes from the judge,
   while you're in their block and no drummer is dazzled.
-- You lose ribbons just when a drummer is dazzled, and only those of the unsettled block that you're
-  in.
+- You lose a block's ribbons just when a beam lands on a drummer while you're in that block and it's
+  unsettled.
 
 **The map**
 

@@ -79,15 +79,19 @@ pub fn Contest.card(self, block: Block) -> Card { @cards[Int(block)] }
 
 pub fn Contest.total(self) -> Ribbons { @cards.sum(card => card.ribbons.list().size) }
 
+// What a tick means for the ribbons of the block that she's in: whether she can win them, only
+// keeps what she has, or loses them.
+pub type Ruling = may_win | keeps | loses
+
 // Passes one tick, in which the dancer is in block `here`. That's none if her block's ribbons are
 // already settled. The crowd has already seen these beams.
-pub fn Contest.watch(edit self, beams: [Beam], crowd: Crowd, here: Block?, is_band_dazzled: Bool) {
+pub fn Contest.watch(edit self, beams: [Beam], crowd: Crowd, here: Block?, ruling: Ruling) {
   claim every block: Block {
-    is_judged((old self).card(block), @card(block), block, beams, crowd, here, is_band_dazzled)
+    is_judged((old self).card(block), @card(block), block, beams, crowd, here, ruling)
   }
 
   if edit @news is some(news) { news.age += 1 }
-  if here is some(block) { @mark_card(block, beams, is_band_dazzled) }
+  if here is some(block) { @mark_card(block, beams, ruling) }
 
   // Every judge keeps track, since a flash can begin before she enters their block.
   for block in Block.all {
@@ -98,12 +102,12 @@ pub fn Contest.watch(edit self, beams: [Beam], crowd: Crowd, here: Block?, is_ba
   }
 }
 
-fn Contest.mark_card(edit self, here: Block, beams: [Beam], is_band_dazzled: Bool) {
+fn Contest.mark_card(edit self, here: Block, beams: [Beam], ruling: Ruling) {
   card = @card(here)
-  if is_band_dazzled {
+  if ruling is :loses {
     @cards[Int(here)].ribbons = Parts {}
     if not card.ribbons.is_empty() { @news = News { change: :lost(card.ribbons) } }
-  } else if parts_on(judge_of(here), beams).is_empty() {
+  } else if ruling is :may_win and parts_on(judge_of(here), beams).is_empty() {
     won = parts_where(part => card.flash.has(part) and not card.ribbons.has(part))
     @cards[Int(here)].ribbons = card.ribbons.union(won)
     if not won.is_empty() { @news = News { change: :won(won) } }
@@ -122,7 +126,7 @@ pub spec fn is_judged(
   beams: [Beam],
   crowd: Crowd,
   here: Block?,
-  is_band_dazzled: Bool,
+  ruling: Ruling,
 ) -> Bool {
   face = judge_of(block)
   is_lit = any beam in beams { beam.end.tile() == face }
@@ -133,7 +137,7 @@ pub spec fn is_judged(
     now.flash.has(part) == (is_flashed and (was.flash.has(part) or is_touched))
       and now.ribbons.has(part)
         == if here == some(block) {
-          not is_band_dazzled and (was.ribbons.has(part) or has_passed)
+          ruling is not :loses and (was.ribbons.has(part) or (ruling is :may_win and has_passed))
         } else {
           was.ribbons.has(part)
         }

@@ -150,7 +150,7 @@ test "all 27 ribbons can be won under each sun" {
 }
 
 // One tick, in which these parts' beams end on Market Ave's judge.
-data Beat { parts: List<Part> = [], here: Block = :market, is_dazzled: Bool = false }
+data Beat { parts: List<Part> = [], here: Block = :market, ruling: Ruling = :may_win }
 
 fn ribbons_after(beats: [Beat]) -> List<Part> {
   var contest = Contest.new(), crowd = Crowd.new()
@@ -161,7 +161,7 @@ fn ribbons_after(beats: [Beat]) -> List<Part> {
     })
 
     crowd.watch(beams.map(beam => beam.target()), Cheer { applause: 1, tick: 0 })
-    contest.watch(beams, crowd, beat.here, beat.is_dazzled)
+    contest.watch(beams, crowd, beat.here, beat.ruling)
   }
 
   contest.card(:market).ribbons.list()
@@ -183,9 +183,10 @@ test "parts that take turns can add up to a glare, and light during the squint w
 test "where she is, and whether the band can see, only matter as the flash passes" {
   lit = Beat { parts: [:cape] }
   expect ribbons_after([Beat { ..lit, here: :station }, Beat {}]) == [:cape]
-  expect ribbons_after([Beat { ..lit, is_dazzled: true }, Beat {}]) == [:cape]
+  dazzled = each(Ruling.keeps, Ruling.loses)
+  expect ribbons_after([Beat { ..lit, ruling: dazzled }, Beat {}]) == [:cape]
 
   // A flash that was wasted isn't kept for later.
-  wasted = each(Beat { here: :station }, Beat { here: :chapel }, Beat { is_dazzled: true })
+  wasted = each(Beat { here: :station }, Beat { here: :chapel }, Beat { ruling: dazzled })
   expect ribbons_after([lit, wasted, Beat {}]) == []
 }

@@ -1,7 +1,7 @@
 // One visit of the parade, which goes forward a tick at a time.
 import ./band { Band }
 import ./city { Sun }
-import ./contest { Contest, is_judged }
+import ./contest { Contest, Ruling, is_judged }
 import ./costume { Mirror, Part, Pose }
 import ./crowd { Crowd, is_fresh, keeps_cheers }
 import ./geometry { Bearing, Tile, turned }
@@ -207,19 +207,24 @@ pub fn Parade.tick(edit self) {
   claim if not (old self).is_over() {
     beams = beams_in_tick(old self, self)
     is_dazzled = any drummer in @band.drummers { drummer.dazzled_for > 0 }
+    ruling: Ruling = if hits_band(old self, self) {
+      :loses
+    } else if is_dazzled {
+      :keeps
+    } else {
+      :may_win
+    }
+
     here = if @is_in_settled_block() { none } else { some(route.block_at(@step())) }
     every block: Block {
       (was, now) = ((old @contest).card(block), @contest.card(block))
-      is_judged(was, now, block, beams, @crowd, here, is_dazzled)
+      is_judged(was, now, block, beams, @crowd, here, ruling)
     }
   }
 
   // She loses a ribbon just when a beam lands on a drummer while she's in its unsettled block.
   claim if not (old self).is_over() {
-    is_hit = any drummer in (old @band).drummers {
-      lands_on(beams_in_tick(old self, self), drummer.tile(@step()))
-    }
-
+    is_hit = hits_band(old self, self)
     every block: Block {
       every part: Part {
         if (old @contest).card(block).ribbons.has(part) {
@@ -244,7 +249,13 @@ pub fn Parade.tick(edit self) {
   @band.watch(lit, @step())
   @crowd.watch(lit, Cheer { applause: @cheer_worth(lit.size), tick: @ticks })
   here = if @is_in_settled_block() { none } else { some(@block()) }
-  @contest.watch(beams, @crowd, here, is_band_dazzled: @band.dazzled_count() > 0)
+  @contest.watch(beams, @crowd, here, @ruling(lit))
+}
+
+// A dazzle that's only wearing off stops her winning ribbons, but takes none back.
+fn Parade.ruling(self, lit: [Tile]) -> Ruling {
+  if @band.drummers.any(drummer => lit.has(drummer.tile(@step()))) { return :loses }
+  if @band.dazzled_count() > 0 { :keeps } else { :may_win }
 }
 
 // A tick's light is traced once everyone has moved, and before anyone has reacted to it.
@@ -254,6 +265,12 @@ spec fn beams_in_tick(before: Parade, after: Parade) -> [Beam] {
 
 spec fn lands_on(beams: [Beam], tile: Tile) -> Bool {
   any beam in beams { beam.end.tile() == tile }
+}
+
+spec fn hits_band(before: Parade, after: Parade) -> Bool {
+  any drummer in before.band.drummers {
+    lands_on(beams_in_tick(before, after), drummer.tile(after.step()))
+  }
 }
 
 // The more beams are in the air, the louder the cheer, as far as the band's groove allows. Without
