@@ -143,6 +143,37 @@ test "a dazzle that's wearing off takes no ribbons from the block that she march
   }
 }
 
+test "backing up into a beam on the band costs no ribbons, and is otherwise like any dazzle" {
+  dance = "{dances.opening}, b 29.3"
+  lit = times_when(dance, 33s, has_light_on_band)
+  expect (lit.first(), lit.last()) == (29.35s, 29.85s)
+  expect danced(:morning, dance, 29.35s).band.groove() == 1
+  expect times_when(dance, 33s, now => now.band.dazzled_count() > 0).last() == 32.3s
+
+  parade = follow(:morning, dance, 1h, now => {
+    expect time_of(now) < 29s or now.contest.total() == 9
+    expect now.contest.news?.change is not some(:lost(_))
+  })
+
+  expect (parade.crowd.applause(), parade.contest.total(), parade.delay()) == (588, 9, 9.7s)
+}
+
+test "light that's still on the band after those two seconds takes them" {
+  dance = "{dances.opening}, b 29.3, a 29.6, s 30.5"
+  lit = times_when(dance, 35s, has_light_on_band)
+  expect (lit.first(), lit.last()) == (29.35s, 33.9s)
+  expect danced(:morning, dance, 31.3s).contest.total() == 9
+  expect danced(:morning, dance, 31.35s).contest.total() == 6
+  parade = danced(:morning, dance)
+  expect (parade.crowd.applause(), parade.contest.total()) == (590, 6)
+}
+
+test "a b that does nothing gives her no such time" {
+  dance = "b 1, b 2, b 3, d 6, x 6.5, a 7, z 8.5, b 13"
+  expect danced(:morning, dance, 13.75s).contest.total() == 3
+  expect danced(:morning, dance, 13.8s).contest.total() == 0
+}
+
 test "all 27 ribbons can be won under each sun" {
   (sun, applause) = each((Sun.morning, 1250), (Sun.midday, 794), (Sun.evening, 896))
   parade = danced(sun, dances.perfect(sun))

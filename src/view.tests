@@ -615,6 +615,18 @@ fn without_faces(picture: Str) -> Text {
   picture.replace("^^", "oo").replace("><", "oo").replace("OO", "oo")
 }
 
+test "a pause uses up none of the two seconds after a back-up" {
+  var game = Game.paused_at(30s, "{dances.opening}, b 29.3, a 29.6")
+  game.wait(100)
+  game.press(" ")
+  game.wait(10)
+  game.press("s")
+  game.wait(16)
+  expect dances.time_of(game.app.parade) == 31.3s and game.row(1).starts_with("Ribbons 9/27")
+  game.wait(1)
+  expect game.row(1).starts_with("Ribbons 6/27") and game.row(1).ends_with("3 RIBBONS TAKEN BACK!")
+}
+
 test "a parade that backed up is late, and sets records like any other" {
   var game = Game.in_morning()
   game.dance(dances.second_go)
