@@ -39,6 +39,8 @@ type Referee {
   worth: Map<Int, Int> = Map(),
   progress: Int = 0,
   back_ups: Int = 0,
+  // The last tick of the two seconds after her latest back-up.
+  safe_until: Int = 0,
   blocks_entered: Set<Int> = Set(),
   ribbons: Set<(Block, Part)> = Set(),
 }
@@ -47,9 +49,10 @@ type Referee {
 const ranks = [(6, -2), (6, 0), (6, 2), (8, -1), (8, 1)]
 
 // She may go back 16 steps, or else to the start, three times. At the start it doesn't count.
-fn Referee.note_back_up(edit self) {
+fn Referee.note_back_up(edit self, now: Int) {
   if @back_ups < 3 and @progress > 0 {
     @back_ups += 1
+    @safe_until = now + 40
     @progress -= min(@progress, 16 * 56)
   }
 }
@@ -86,7 +89,10 @@ fn Referee.observe(edit self, parade: Parade) {
 }
 
 fn Referee.award_ribbons(edit self, here: Block, now: Int) {
-  if @last_hit.any((_, tick) => tick == now) { @ribbons.retain(((block, _)) => block != here) }
+  if now > @safe_until and @last_hit.any((_, tick) => tick == now) {
+    @ribbons.retain(((block, _)) => block != here)
+  }
+
   if @last_hit.any((_, tick) => now - tick < 50) { return }
 
   var rested_at = 0
@@ -168,7 +174,7 @@ fn judge(sun: Sun, routine: [Beat]) -> Parade {
     for beat in routine {
       if parade.is_over() { break }
       perform(edit parade, beat.move)
-      if beat.move is :back_up { referee.note_back_up() }
+      if beat.move is :back_up { referee.note_back_up(parade.ticks) }
       for _ in 0..=beat.rest {
         if parade.is_over() { break }
         parade.tick()
@@ -280,6 +286,28 @@ test "so does backing up early in each block, and whirling" {
   start = perfect_start(:morning, 224 * each(1..9) + 68)
   whirl = Beat { move: :spin(each(Spin.clockwise, Spin.counterclockwise)), rest: 255 }
   _ = judge(:morning, start + [Beat { move: :back_up, rest: 0 }, whirl])
+}
+
+test "so does backing up late in each block, with a second back-up soon after" {
+  set_time_limit(120s)
+  start = perfect_start(:morning, 224 * each(1..=9) - 10)
+  _ = judge(
+    :morning,
+    start + [
+      Beat { move: :back_up, rest: 0 },
+      Beat { move: :spin(:clockwise), rest: each(u8(20), u8(100)) },
+      Beat { move: :back_up, rest: 255 },
+    ],
+  )
+}
+
+test "so does trying to back up at the very start, or with none left" {
+  (back_up, rest) = (Move.back_up, each(u8(0), u8(20)))
+  spent = List.filled(each(0, 3), Beat { move: back_up, rest })
+  _ = judge(
+    :morning,
+    spent + [Beat { move: back_up, rest: 0 }, Beat { move: :spin(:clockwise), rest: 59 }],
+  )
 }
 
 test "a pose that's held all the way wins no cheer at all" (sun: Sun, pose: Pose) {
