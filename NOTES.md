@@ -22,7 +22,8 @@
 16. No parade backs up more than three times, or behind the start.
 17. Backing up changes nothing about the beams, cheers, applause, ribbons or pace of a dance that
     doesn't use it.
-18. She loses ribbons just when a beam lands on a drummer while she's in their unsettled block.
+18. She loses ribbons just when a beam lands on a drummer while she's in their unsettled block,
+    except in the 2 s after a back-up.
 
 ## Other rules
 - A visit is one whole parade. Marching again is a new visit, and everyone can cheer again.
@@ -68,6 +69,7 @@
 - She's only at the very start until the next tick. After that `b` uses one up, even within step 0.
 - Backing up takes no time, so nobody reacts to the beams that the pause shows. A flash that it takes
   off a face passes on the next tick, and counts like any other, by where she is then.
+- The 2 s after a back-up run down in a settled block too, and nothing on the screen counts them.
 - A ribbon that's won or lost is announced for 2 s, or until the next one is.
 - The title reads the book whenever it appears, and whenever the sun is changed.
 - A parade that breaks no record writes nothing, so it has no save that can fail.

@@ -32,7 +32,7 @@ The map ignores Enter, Space and `q` for its first second, so a late key can't t
 - A panel `◆` goes dark `◇` in a building's shadow, or when it's turned from the sun. A sidestep or
   an open arm may still reach the light. On the inside of a corner, a drummer can cover a panel too.
 - Watch the arrows on the road. At a corner the sun stays put, and the band swings round.
-- Backing up moves you and the band, and nothing else. Nobody cheers a second time, and the ground
+- Backing up moves you and the band, and nobody else. Nobody cheers a second time, and the ground
   that you march again makes the parade late. It still earns medals and records.
 
 ## The contest
@@ -48,6 +48,9 @@ part's beams.
 - When a beam lands on a drummer, even one who's already dazzled, the judge of the block that you're
   in takes their ribbons back. A dazzle that's only wearing off takes none. You can win them again
   once the band can see.
+- For the first 2 s of marching after a back-up, no ribbons are taken back. Pauses don't count, and
+  another back-up starts the 2 s afresh, but a `b` that does nothing gives no such time. A dazzle in
+  that time still slows the march, drops the groove and stops you winning a ribbon.
 - A block's ribbons are settled when you march out of it, or finish. Backing into it doesn't reopen
   them, so if you miss a judge, back up before the end of their block.
 - 12 ribbons earn a bronze medal, 18 silver and 24 gold. All 27 can be won under each sun.
@@ -101,9 +104,9 @@ the panels, people, shadows and blocks are.
 - It keeps its full pace while no drummer is dazzled, and is slower while one is. It moves forward at
   every tick until the end, when the map comes.
 - A sidestep moves you at most one lane, to the side that you asked for, and changes nothing else.
-- Backing up takes you 16 steps back, or to the start and never behind it, and changes nothing else
-  about the parade. With none left, at the very start or outside a pause, it does nothing. How late
-  it makes the parade is only tested.
+- Backing up takes you 16 steps back, or to the start and never behind it, and starts the 40 ticks
+  in which you lose no ribbons. It changes nothing else about the parade. With none left, at the very
+  start or outside a pause, it does nothing. How late it makes the parade is only tested.
 - Each parade has three back-ups. You can't go back without using one up, and you never regain one.
 
 **The ribbons.** Who the judges are, the total and the medals are only tested.
@@ -114,7 +117,7 @@ the panels, people, shadows and blocks are.
 - Until then, you win a part's ribbon just when a flash that the part touched passes from the judge,
   while you're in their block and no drummer is dazzled.
 - You lose a block's ribbons just when a beam lands on a drummer while you're in that block and it's
-  unsettled.
+  unsettled, except in the 40 ticks of marching after a back-up.
 
 **The map**
 

@@ -103,7 +103,8 @@ test "a block that she backed out of is still open when she returns" {
   for (time, block, held) in [
     (16.55s, Block.station, 3),
     (17s, Block.market, 3),
-    (17.05s, Block.market, 0),
+    (18.5s, Block.market, 3),
+    (18.55s, Block.market, 0),
     (26.9s, Block.market, 1),
   ] {
     parade = danced(:morning, dance, time)

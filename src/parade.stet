@@ -19,6 +19,9 @@ const finish_line = route.last_step * progress_per_step
 const back_up_steps = 16
 const back_ups_per_parade = 3
 
+// No ribbons are taken back for this long after a back-up, which may land a beam on the band.
+const grace_ticks = 40
+
 pub type Parade {
   pub readonly sun: Sun,
   pub readonly ticks: Size = 0,
@@ -26,6 +29,8 @@ pub type Parade {
   // The most progress that she has made, which is more than she has now if she has backed up.
   furthest: Int = 0,
   pub readonly back_ups_left: Size = back_ups_per_parade,
+  // The last tick of the grace from her latest back-up.
+  grace_until: Int = 0,
   pub readonly lane: Lane = 0,
   pub pose: Pose,
   pub readonly crowd: Crowd,
@@ -45,6 +50,12 @@ pub type Parade {
   claim every method { @back_ups_left <= old @back_ups_left }
   claim every method {
     @progress >= old @progress or @back_ups_left < old @back_ups_left
+  }
+
+  // She gets 40 ticks of grace from each back-up that counts, and none in any other way.
+  claim @back_ups_left < 3 or @grace_until == 0
+  claim every method {
+    @grace_until == if @back_ups_left < old @back_ups_left { @ticks + 40 } else { old @grace_until }
   }
 
   // Nothing changes the ribbons of a block that she has ever marched out of, wherever she is now.
@@ -150,10 +161,16 @@ pub fn Parade.back_up(edit self) {
   }
 
   // Her pose, her lane, the clock, the crowd, the band and the ribbons stay as they are.
-  claim identical(self, Parade { ..old self, progress: @progress, back_ups_left: @back_ups_left })
+  claim identical(self, Parade {
+    ..old self,
+    progress: @progress,
+    back_ups_left: @back_ups_left,
+    grace_until: @grace_until,
+  })
 
   if @back_ups_left == 0 or @progress == 0 { return }
   @back_ups_left -= 1
+  @grace_until = @ticks + grace_ticks
   @progress = max(@progress - back_up_steps * progress_per_step, 0)
 }
 
@@ -171,8 +188,9 @@ pub fn Parade.tick(edit self) {
   // However badly she dances, the march never stalls.
   claim @is_over() or @progress > old @progress
 
-  // Marching uses up no back-ups.
+  // Marching uses up no back-ups, and every tick of it is counted.
   claim @back_ups_left == old @back_ups_left
+  claim (old self).is_over() or @ticks == old @ticks + 1
 
   claim terminates
 
@@ -207,7 +225,7 @@ pub fn Parade.tick(edit self) {
   claim if not (old self).is_over() {
     beams = beams_in_tick(old self, self)
     is_dazzled = any drummer in @band.drummers { drummer.dazzled_for > 0 }
-    ruling: Ruling = if hits_band(old self, self) {
+    ruling: Ruling = if hits_band(old self, self) and @ticks > @grace_until {
       :loses
     } else if is_dazzled {
       :keeps
@@ -222,14 +240,15 @@ pub fn Parade.tick(edit self) {
     }
   }
 
-  // She loses a ribbon just when a beam lands on a drummer while she's in its unsettled block.
+  // She loses a ribbon just when a beam lands on a drummer while she's in its unsettled block,
+  // unless she has only just backed up.
   claim if not (old self).is_over() {
-    is_hit = hits_band(old self, self)
+    is_foul = hits_band(old self, self) and @ticks > @grace_until
     every block: Block {
       every part: Part {
         if (old @contest).card(block).ribbons.has(part) {
           is_lost = not @contest.card(block).ribbons.has(part)
-          is_lost == (is_hit and block == @block() and not @is_in_settled_block())
+          is_lost == (is_foul and block == @block() and not @is_in_settled_block())
         }
       }
     }
@@ -246,15 +265,26 @@ pub fn Parade.tick(edit self) {
 
   beams = @beams()
   lit = beams.map(beam => beam.target())
+  is_band_hit = @band.drummers.any(drummer => lit.has(drummer.tile(@step())))
+  prove every beam in beams {
+    @band.drummers.all(drummer => drummer.tile(@step()) != beam.mirror.at.tile())
+  }
+
+  prove every drummer in @band.drummers {
+    lit.has(drummer.tile(@step())) == lands_on(beams, drummer.tile(@step()))
+  }
+
   @band.watch(lit, @step())
   @crowd.watch(lit, Cheer { applause: @cheer_worth(lit.size), tick: @ticks })
   here = if @is_in_settled_block() { none } else { some(@block()) }
-  @contest.watch(beams, @crowd, here, @ruling(lit))
+  @contest.watch(beams, @crowd, here, @ruling(is_band_hit))
+  prove beams == beams_in_tick(old self, self)
+  prove is_band_hit == hits_band(old self, self)
 }
 
-// A dazzle that's only wearing off stops her winning ribbons, but takes none back.
-fn Parade.ruling(self, lit: [Tile]) -> Ruling {
-  if @band.drummers.any(drummer => lit.has(drummer.tile(@step()))) { return :loses }
+// Any dazzle stops her winning ribbons, but one that's only wearing off takes none back.
+fn Parade.ruling(self, is_band_hit: Bool) -> Ruling {
+  if is_band_hit and @ticks > @grace_until { return :loses }
   if @band.dazzled_count() > 0 { :keeps } else { :may_win }
 }
 
