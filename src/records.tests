@@ -57,7 +57,8 @@ test "a file that isn't a record book is left as it was" {
   good = Book { morning: score(247, 3), midday: no_score, evening: no_score }.encode().utf8_lossy()
   text = each(
     "eggs, milk, sequins\n",
-    "\n",
+    "\neggs",
+    " ".repeat(100_000),
     `{}`,
     `{"name":"sequins"}`,
     good.first_bytes(good.size - 1),

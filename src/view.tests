@@ -571,6 +571,15 @@ test "the game says why records can't be kept, and announces none" {
   expect Fs.files.keys() == ["list"] and Fs.files["list"] == "eggs, milk, sequins\n".bytes
 }
 
+test "a book that was emptied with echo has no records yet, and gets new ones" {
+  Fs.files["records"] = copy each("\n", " \t\r\n").bytes
+  var game = Game.in_morning()
+  expect game.records_at_title() == "No morning records yet: 0 applause · 0 ribbons"
+  expect game.records_after(dances.three_ribbons)
+    == "The morning records: 247 applause NEW RECORD · 3 ribbons NEW RECORD"
+  expect game.records_at_title() == "The morning records: 247 applause · 3 ribbons"
+}
+
 test "a file that takes the book's place during the march is left alone" {
   var game = Game.in_morning()
   game.dance(dances.three_ribbons)
