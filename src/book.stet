@@ -61,6 +61,9 @@ pub fn Book.encode(self) -> List<u8> {
 
 // Returns none if this isn't a record book. A missing file reads as an empty one.
 pub fn decode(contents: [u8]) -> Book? {
+  // A file that looks empty in an editor is a book with no records.
+  claim if every byte in contents { byte is ' ' | '\t' | '\n' | '\r' } { result == blank }
+
   if contents.is_empty() { return blank }
   json.decode_saved<Book>(contents) catch _ { return none }
 }

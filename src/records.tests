@@ -23,6 +23,38 @@ test "a missing or empty file has no records, and looking doesn't make one" {
   expect enter(file, :morning, score(247, 3)) == :kept(no_score, score(247, 3))
 }
 
+table Blank       | byte: u8 {
+  space           | ' '
+  tab             | '\t'
+  line_feed       | '\n'
+  carriage_return | '\r'
+}
+
+test "a file of blanks is an empty book, but not with any other byte among them" (
+  before: List<Blank>,
+  after: List<Blank>,
+) {
+  (head, tail) = (before.map(blank => blank.byte), after.map(blank => blank.byte))
+  for byte in 0..256 {
+    contents = concat([head, [u8(byte)], tail])
+    Fs.files["records"] = contents
+    if Blank.all.any(blank => blank.byte == byte) {
+      expect saved(:morning) == no_score and Fs.files["records"] == contents
+      expect enter(file, :morning, score(247, 3)) == :kept(no_score, score(247, 3))
+      expect saved(:morning) == score(247, 3)
+    } else {
+      expect enter(file, :morning, score(247, 3)) == :unreadable and Fs.files["records"] == contents
+    }
+  }
+}
+
+test "blanks count as empty up to 64 KB, and no further" {
+  Fs.files["records"] = List.filled(65_537, u8(' '))
+  expect enter(file, :morning, score(247, 3)) == :unreadable and Fs.changes_tried == 0
+  Fs.files["records"] = List.filled(65_536, u8(' '))
+  expect enter(file, :morning, score(247, 3)) == :kept(no_score, score(247, 3))
+}
+
 test "a book that this version wrote still opens" {
   text = `{"morning":{"applause":1250,"ribbons":27},"midday":{"applause":0,"ribbons":0},`
     + `"evening":{"applause":661,"ribbons":3}}`
