@@ -17,7 +17,8 @@
     changes once she has left that block.
 12. All 27 ribbons can be won under each sun.
 13. A saved record is never lowered or lost, even by a second game, a failed save or a kill.
-14. A file that isn't a record book is left untouched, and only a record that was saved is announced.
+14. A file that's neither a record book nor empty is left untouched, and only a record that was saved
+    is announced.
 15. The contest changes nothing about a dance's beams, cheers, applause or pace.
 16. No parade backs up more than three times, or behind the start.
 17. Backing up changes nothing about the beams, cheers, applause, ribbons or pace of a dance that

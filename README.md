@@ -67,8 +67,9 @@ The book is `.sequins-records` in your home folder, or the file that you name:
 
     tmp/main --records FILE
 
-It's a line of JSON. To start afresh, delete it or empty it. Several games can share one, and each
-parade is measured against the book as it stands at the finish.
+It's a line of JSON. To start afresh, delete it or empty it. A file of up to 64 KB that holds only
+spaces, tabs, line feeds and carriage returns counts as empty. Several games can share one book, and
+each parade is measured against it as it stands at the finish.
 
 If the file can't be read, or isn't a record book, the game leaves it alone and says that records
 can't be kept. The map also says so if a save fails or you have no home folder. You can still play.
@@ -134,6 +135,8 @@ the panels, people, shadows and blocks are.
   take turns, and that a kill or a failure leaves a whole book, is only tested.
 - A save leaves a file alone unless the game takes it for a record book, or it's empty. Telling a
   book from a damaged one, or from some other file, is only tested.
+- Spaces, tabs, line feeds and carriage returns alone are read as a book with no records. That this
+  holds up to 64 KB, and no further, is only tested.
 - Nothing but a save writes a file.
 
 ## What's only tested

@@ -64,6 +64,6 @@ pub fn decode(contents: [u8]) -> Book? {
   // A file that looks empty in an editor is a book with no records.
   claim if every byte in contents { byte is ' ' | '\t' | '\n' | '\r' } { result == blank }
 
-  if contents.is_empty() { return blank }
+  if contents.all(byte => byte is ' ' | '\t' | '\n' | '\r') { return blank }
   json.decode_saved<Book>(contents) catch _ { return none }
 }
