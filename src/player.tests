@@ -158,6 +158,25 @@ test "with no home folder, the map says so, unless a file was named" with scenar
   })
 }
 
+test "under each sun, the title warns if the book's folder is missing" with scenarios {
+  missing = "Records can't be kept: the book's folder is missing"
+  (arguments, words) = each(
+    ("--records nowhere/book", missing),
+    ("--records book/", missing),
+    ("", missing),
+    ("--records book", "records yet"),
+  )
+
+  scenarios.run(main.main, autostart: false, settings: ["HOME=/nowhere"], () => {
+    var player = Player.new(arguments)
+    for _ in 0..3 {
+      expect player.screen().lines()[11].contains(words)
+      player.game.type_text("t")
+      wait(100ms)
+    }
+  })
+}
+
 test "a slow save takes nothing off the map's first second" with scenarios {
   set_time_limit(120s)
   scenarios.run(main.main, autostart: false, settings: home, () => {

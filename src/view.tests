@@ -1,5 +1,6 @@
 // A Session runs the view with no terminal.
 
+import io
 import system { FakeDisk }
 import extra/tui
 import ./book
@@ -549,6 +550,8 @@ test "a parade is measured against the book as another game has left it" {
   expect first.records_at_title() == third.records_at_title()
 }
 
+const no_folder = "Records can't be kept: the book's folder is missing"
+
 test "the game says why records can't be kept, and announces none" {
   Fs.files["list"] = copy "eggs, milk, sequins\n".bytes
   unreadable = "Records can't be kept: the file can't be read as a record book"
@@ -558,7 +561,7 @@ test "the game says why records can't be kept, and announces none" {
   (index, at_title, on_map) = each(
     (0, unreadable, unreadable),
     (1, no_home, no_home),
-    (2, blank, "Records weren't saved. {blank}"),
+    (2, no_folder, "Records weren't saved. {blank}"),
   )
 
   var game = Game.in_morning(files[index])
@@ -569,6 +572,20 @@ test "the game says why records can't be kept, and announces none" {
   expect game.row(2).starts_with("3 of 27 ribbons · 9 short of bronze")
   expect game.row(3) == on_map and not game.screen().contains("NEW")
   expect Fs.files.keys() == ["list"] and Fs.files["list"] == "eggs, milk, sequins\n".bytes
+}
+
+test "the game makes no folder for the book, but uses one that's made during the march" {
+  var game = Game.in_morning("nowhere/book")
+  expect game.records_after(dances.three_ribbons).starts_with("Records weren't saved")
+  expect game.records_at_title() == no_folder and not io.exists("nowhere")
+
+  game.dance(dances.three_ribbons)
+  io.make_folders("nowhere")
+  game.finish()
+  expect game.row(3) == "The morning records: 247 applause NEW RECORD · 3 ribbons NEW RECORD"
+  game.wait_on_map()
+  game.press("\r")
+  expect game.records_at_title() == "The morning records: 247 applause · 3 ribbons"
 }
 
 test "a book that was emptied with echo has no records yet, and gets new ones" {
