@@ -1,3 +1,4 @@
+import file_details
 import sim
 import system { FakeDisk }
 import tasks
@@ -123,6 +124,30 @@ test "a save fails in a missing folder, on a full disk, or with no home" {
   Fs.free_bytes = 0
   expect enter(file, :morning, score(661, 0)) == :not_saved(score(247, 3))
   expect saved(:morning) == score(247, 3)
+}
+
+// `list` is a file, and each link leads to a book that isn't there yet.
+table Name    | text: Str {
+  book        | "book"
+  folder      | "folder"
+  list        | "list"
+  link        | "link"
+  broken_link | "broken_link"
+  here        | "."
+}
+
+test "wherever the book is put, the title only offers to keep records if a save would work" {
+  io.make_folders("folder/folder")
+  Fs.files["list"] = copy "eggs".bytes
+  file_details.make_symlink("folder/book", "link")
+  file_details.make_symlink("nowhere/book", "broken_link")
+
+  names = List.filled_by(each(1..=3), _ => each(Name.all).text)
+  path = system.any_path(names.join("/") + each("", "/"))
+  changes = Fs.changes_tried
+  at_title = look_up(path, :morning)
+  expect Fs.changes_tried == changes
+  expect (at_title is :kept(_, _)) == (enter(path, :morning, score(247, 3)) is :kept(_, _))
 }
 
 test "games that finish at once keep each other's records, and only one breaks a record they share" {
