@@ -77,7 +77,9 @@
 - A save waits up to 3 s for another game's save, and then fails. The map's first second begins after
   the save.
 - When a save fails, the map shows the records as they were. That parade isn't saved later.
-- The game makes no folder for the book. With no home folder and no `--records`, the title says so too.
+- With HOME unset or empty, and no `--records`, the title too says that there's no home folder.
+- The book's folder also counts as missing if a file is in its place, or if the book is a link that a
+  save can't follow, such as one into a missing folder.
 - A book has both records for all three suns, and nothing else. A folder, a pipe, a device such as
   /dev/null, or a file of over 64 KB isn't one.
 - A terminal that's smaller than 80 by 24 crops the picture. Enlarging it shows the rest of the map.

@@ -72,7 +72,9 @@ spaces, tabs, line feeds and carriage returns counts as empty. Several games can
 each parade is measured against it as it stands at the finish.
 
 If the file can't be read, or isn't a record book, the game leaves it alone and says that records
-can't be kept. The map also says so if a save fails or you have no home folder. You can still play.
+can't be kept. The title also says so if the book's folder is missing. The game makes no folder, but
+one that you make during the march gets its book. The map says if a save fails or you have no home
+folder. You can still play.
 
 ## What's proved
 
@@ -152,7 +154,7 @@ the panels, people, shadows and blocks are.
   of dots from the game.
 - **All 27 ribbons** are won by a known dance under each sun, for a known amount of applause.
 - **The record book,** with games that finish at once, a failing or slow disk, crashes, power cuts,
-  and files that aren't books.
+  files that aren't books, and folders that are missing.
 - **The picture.** Through a parade under each sun, about a hundred frames are read back a cell at a
   time, for beams, panels, walls, shadows, faces and booths. The arrow to the judge is checked at
   every step, and both status rows on every tick.

@@ -130,6 +130,7 @@ pub fn record_line(sun: Sun, standing: Standing) -> List<Run> {
     :unreadable => [
       ink("Records can't be kept: the file can't be read as a record book", palette.pain),
     ]
+    :no_folder => [ink("Records can't be kept: the book's folder is missing", palette.pain)]
     :no_home => [
       ink("Records can't be kept: there's no home folder. Try --records FILE", palette.pain),
     ]

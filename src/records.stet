@@ -1,4 +1,5 @@
 // Keeps the record book in its file, which other games may be using too.
+import file_details
 import io
 import ./book { Book, Score }
 import ./city { Sun }
@@ -12,13 +13,37 @@ const patience = 3s
 
 // What there is to say about one sun's records. Where `now` is more than `was`, this parade broke a
 // record, and it's been saved.
-pub type Standing = kept(was: Score, now: Score) | not_saved(Score) | unreadable | no_home
+pub type Standing =
+  | kept(was: Score, now: Score)
+  | not_saved(Score)
+  | unreadable
+  | no_home
+  | no_folder
 
 // `file` is none if the player has no home folder, and named no file.
 pub fn look_up(file: Path?, sun: Sun) -> Standing {
   path = file else return :no_home
+  if is_folder_missing(path) { return :no_folder }
   records = (load(path) else return :unreadable).records(sun)
   :kept(records, records)
+}
+
+// Whether the folder that a save would put the book in doesn't exist.
+fn is_folder_missing(path: Path) -> Bool {
+  // If the book can't even be looked for, `load` says so.
+  found = io.stat(path) catch _ { return false }
+  if found is not none { return false }
+
+  // A path that ends in a slash names a folder itself.
+  if path.display().ends_with("/") { return true }
+
+  // A save follows a link, and is denied one that leads into a missing folder.
+  place = file_details.resolve_link(path) catch e {
+    return e.reason is :denied | :missing | :not_folder
+  }
+
+  // The limits in package.stet allow this, but not a `stat` of the folder.
+  FileInfo.open_parent(place, :read) is :failed(:missing | :not_folder)
 }
 
 // Returns none if the file can't be read, or isn't a record book.
