@@ -144,6 +144,13 @@ test "z and x each open an arm, and close it again" {
   expect game.street().count("◆") == 5 and game.app.parade.pose.is_right_open
 }
 
+test "every press counts, even among those that arrive at once" {
+  var game = Game.new()
+  (times, is_open) = each((10, false), (11, true))
+  game.press("z".repeat(times))
+  expect game.app.parade.pose.is_left_open == is_open
+}
+
 fn has_beam(screen: Str) -> Bool {
   screen.char_list().any(char => char is '\u{2801}'..='\u{28ff}')
 }

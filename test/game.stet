@@ -48,6 +48,49 @@ pub fn Game.wait_for(edit self, text: Str) {
   }
 }
 
+// Sets off, and returns how long Station Row takes by the clock while `key` repeats `rate` times a
+// second. It gives up after 20 s.
+fn Game.time_station_row(take self, key: Str, rate: Int) -> Duration {
+  @press("\r")
+  started = Clock.monotonic()
+  var presses = 0, latest = List<u8>()
+  loop {
+    time = Clock.monotonic() - started
+    if latest.contains("Market Ave") or time > 20s { return time }
+
+    until_press = 1s * (presses + 1) / rate - time
+    if until_press <= 0s {
+      @press(key)
+      presses += 1
+    } else {
+      // The emulator would take time from the game, so this searches the bytes as they come.
+      output = tasks.limit_waits(until_press, () => @next_output()) catch _ { continue }
+      latest = concat([latest.last_items(10), output else panic("the game ended")])
+    }
+  }
+}
+
+pub table HeldKey | bytes: Str {
+  s | "s"
+  up | "\x1b[A"
+  z | "z"
+  unused | "k"
+}
+
+// Panics unless the march keeps time on a terminal of this size, with no key held and with each of
+// these keys at each of these rates. Station Row's timetable is 11.2 s.
+pub fn check_pace(columns: tui.Dimension, rows: tui.Dimension, keys: [HeldKey], rates: [Int]) {
+  usual = Game.start("{program()}", columns, rows).time_station_row("", 1)
+  if not 11.1s < usual < 11.7s { panic("Station Row took {usual} with no key held") }
+  for key in keys {
+    for rate in rates {
+      time = Game.start("{program()}", columns, rows).time_station_row(key.bytes, rate)
+      Console.print("{columns} by {rows}, {key.name} at {rate} a second: {time}, and {usual} without")
+      if not 11.1s < time <= usual + 500ms { panic("the march didn't keep time") }
+    }
+  }
+}
+
 // Quits from the title or a pause.
 pub fn Game.quit(take self) {
   @press("q")
