@@ -120,6 +120,30 @@ test "the march keeps time by the clock, however fast the keys come" {
   expect game.app.parade.ticks == 14 and game.app.parade.step() == 2
 }
 
+// The game is busy for each of these times in turn, and then finds some keys waiting.
+fn check_keeps_time(spells: [BusyMs]) {
+  var game = Game.new(), time = 0
+  game.session.resize((20, 6))
+  keys = ["", "a", "s", "d", "z", "x", "k", up, down, "zzz{up}"]
+  for index, ms in spells {
+    game.session.advance(Duration.from_ms(ms))
+    time += ms
+    game.press(keys[index % keys.size])
+    expect game.app.parade.ticks == time / 50
+  }
+}
+
+// Up to the time of one step of the march.
+type BusyMs = Int where 0 <= it <= 350
+
+test "it keeps time however long each frame takes, up to a step" {
+  check_keeps_time(List.filled_by(351, ms => BusyMs(ms)))
+}
+
+test "it keeps time when frames take uneven times, too" (spells: List<BusyMs>) {
+  check_keeps_time(spells.first_items(100))
+}
+
 test "a and d start a spin, and s stops it" {
   var game = Game.new()
   start = game.app.parade.pose.facing
