@@ -3,7 +3,8 @@ import extra/term_ui as ui
 import ./app { App }
 import ./dashboard
 import ./finale
-import ./parade { Parade, tick_length }
+import ./metronome
+import ./parade { Parade }
 import ./street
 import ./title
 
@@ -14,7 +15,7 @@ const map_hold = 1s
 // `consult_book`, which does its work once.
 pub fn show(edit app: App, book_file: Path?) {
   if app.stage is :rehearsing | :marching {
-    if ui.every("tick", tick_length) { app.tick() }
+    for _ in 0..metronome.ticks_due() { app.tick() }
     dance(edit app.parade)
   }
 

@@ -6,6 +6,7 @@ import extra/tui
 import ./book
 import ./city { Sun }
 import ./dances
+import ./parade { tick_length }
 import ./records
 import ./route
 
@@ -142,6 +143,29 @@ test "it keeps time however long each frame takes, up to a step" {
 
 test "it keeps time when frames take uneven times, too" (spells: List<BusyMs>) {
   check_keeps_time(spells.first_items(100))
+}
+
+test "after a longer hold-up she only goes one step, and then keeps time again" {
+  var game = Game.new()
+  game.session.advance(each(400ms, 1h))
+  _ = game.screen()
+  expect game.app.parade.ticks == 7
+  game.wait(3)
+  expect game.app.parade.ticks == 10
+}
+
+test "the time of a pause is never made up" {
+  var game = Game.new()
+  game.wait(3)
+  game.press(" ")
+  game.session.advance(each(10ms, 200ms, 1h))
+  game.press(" ")
+  game.session.advance(49ms)
+  game.press("s")
+  expect game.app.parade.ticks == 3
+  game.session.advance(1ms)
+  game.press("s")
+  expect game.app.parade.ticks == 4
 }
 
 test "a and d start a spin, and s stops it" {

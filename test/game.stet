@@ -71,10 +71,10 @@ fn Game.time_station_row(take self, key: Str, rate: Int) -> Duration {
 }
 
 pub table HeldKey | bytes: Str {
-  s | "s"
-  up | "\x1b[A"
-  z | "z"
-  unused | "k"
+  s               | "s"
+  up              | "\x1b[A"
+  z               | "z"
+  unused          | "k"
 }
 
 // Panics unless the march keeps time on a terminal of this size, with no key held and with each of
@@ -85,7 +85,9 @@ pub fn check_pace(columns: tui.Dimension, rows: tui.Dimension, keys: [HeldKey], 
   for key in keys {
     for rate in rates {
       time = Game.start("{program()}", columns, rows).time_station_row(key.bytes, rate)
-      Console.print("{columns} by {rows}, {key.name} at {rate} a second: {time}, and {usual} without")
+      Console.print(
+        "{columns} by {rows}, {key.name} at {rate} a second: {time}, and {usual} without"
+      )
       if not 11.1s < time <= usual + 500ms { panic("the march didn't keep time") }
     }
   }
