@@ -8,6 +8,7 @@ import settings
 import terminal
 import extra/term_ui as ui
 import ./app { App }
+import ./backlog { Backlog, Counter, CountingScreen }
 import ./records
 import ./view
 
@@ -34,11 +35,13 @@ const time_to_stop = 5s
 // Takes over the terminal, runs the view until it ends, and then puts the terminal back.
 fn run_on_screen(edit app: App, book: Path?) -> ui.Ending {
   (ending, received) = terminal.full_screen(time_to_stop, screen => with ScreenIo = screen.io() {
-    ui.run(
-      edit app,
-      ui.Options { uses_mouse: false },
-      (edit draft, edit provider) => with ui.View = edit provider { view.show(edit draft, book) },
-    )
+    with Backlog = Counter.new(), ScreenIo = CountingScreen {} {
+      ui.run(
+        edit app,
+        ui.Options { uses_mouse: false },
+        (edit draft, edit provider) => with ui.View = edit provider { view.show(edit draft, book) },
+      )
+    }
   })
 
   // If a signal stopped the program, it exits by that signal once main has returned.

@@ -67,6 +67,30 @@ test "the game opens in the morning sun" with scenarios {
   })
 }
 
+test "keys that arrive together all count, and odd input never blanks the screen" with scenarios {
+  (times, is_open) = each((10, false), (11, true))
+  scenarios.run(main.main, autostart: false, () => {
+    var player = Player.new()
+    player.game.type_text("\r" + "z".repeat(times))
+    wait(100ms)
+    expect player.frame().runs()[23].any(run => run.text == " z left arm " and run.style.reverse)
+      == is_open
+
+    player.game.type_text(" ")
+    wait(100ms)
+    paused = player.screen()
+    expect paused.contains("PAUSED")
+    for input in [
+      "\x1b", "\x1b[A", "\x0c\x0c", "k\x0ck", "\x1b[E", "k\x1b[Ek", "\x1b[1;", "5Ckk",
+      "k\x1b[200~b r", "q\x1b[201~k",
+    ] {
+      player.game.type_text(input)
+      wait(100ms)
+      expect player.screen() == paused
+    }
+  })
+}
+
 test "late keys leave the map on the terminal, and work once they're offered" with scenarios {
   set_time_limit(120s)
   scenarios.run(main.main, autostart: false, () => {

@@ -1,6 +1,7 @@
 // What the screen shows, and what each key does.
 import extra/term_ui as ui
 import ./app { App }
+import ./backlog
 import ./dashboard
 import ./finale
 import ./metronome
@@ -38,7 +39,7 @@ pub fn show(edit app: App, book_file: Path?) {
   }
 
   app.consult_book(book_file)
-  draw(app)
+  if not backlog.has_more_keys() { draw(app) }
 }
 
 fn draw(app: App) {

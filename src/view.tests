@@ -3,6 +3,7 @@
 import io
 import system { FakeDisk }
 import extra/tui
+import ./backlog { Backlog, Counter }
 import ./book
 import ./city { Sun }
 import ./dances
@@ -10,7 +11,7 @@ import ./parade { tick_length }
 import ./records
 import ./route
 
-with Fs, Disk, FileInfo, FileControl = FakeDisk.new()
+with Fs, Disk, FileInfo, FileControl = FakeDisk.new(), Backlog = Counter.new()
 
 const up = "\x1b[A"
 const down = "\x1b[B"
@@ -55,6 +56,7 @@ fn Game.above_keys(edit self) -> List<List<tui.Run>> { @frame().runs()[..23] }
 fn Game.keys_offered(edit self) -> Text { @frame().runs()[23].map(run => run.text).join("").trim() }
 
 fn Game.press(edit self, keys: Str) {
+  _ = Backlog.admit(keys.bytes, Clock.monotonic())
   @session.send_keys(keys)
   _ = @screen()
 }

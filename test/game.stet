@@ -74,6 +74,8 @@ pub table HeldKey | bytes: Str {
   s               | "s"
   up              | "\x1b[A"
   z               | "z"
+  keypad_5        | "\x1b[E"
+  ctrl_l          | "\x0c"
   unused          | "k"
 }
 
