@@ -1,29 +1,28 @@
 // Counts out the march's ticks by the clock, however long the keys and the frames take.
-import bytes { Bytes, encode_to, try_decode }
+import bytes { encode_to, try_decode }
 import extra/term_ui as ui
 import ./parade { tick_length }
 
-// This is one step of the march. Any more time that the game has lost stays lost, or she'd march
-// through ground that the player never saw.
-const max_ticks_at_once = 7
+// A full terminal holds term_ui's timers up for at most 500 ms, and a frame takes some time too.
+// After a longer gap, as when the game was stopped, she doesn't leap through ground that nobody
+// saw.
+const max_gap = 750ms
 
-// The next tick is due `length` after `start`.
-data Wait { start: Duration, length: Duration }
-
-Wait is Bytes { is_saved = false }
+// When the latest tick came, and how long after that the next is due.
+type Wait = (Duration, Duration)
 
 // Returns how many ticks have fallen due, where `ui.every` would skip those that it missed. Like
 // that, it starts afresh after a frame that doesn't call it, so a pause doesn't count.
 pub fn ticks_due() -> Int {
   now = ui.elapsed()
-  first = Wait { start: now, length: tick_length }
+  first: Wait = (now, tick_length)
   var ticks = 0
   ui.with_state("metronome", "march", first, try_decode<Wait>, encode_to<Wait>, (edit wait) => {
-    if ui.after("{wait.start}", wait.length) {
-      late = now - wait.start - wait.length
-      missed = late / tick_length
-      ticks = min(1 + missed, max_ticks_at_once)
-      wait = Wait { start: now, length: tick_length * (1 + missed) - late }
+    (start, length) = wait
+    if ui.after("{start}", length) {
+      late = if now - start <= max_gap { now - start - length } else { 0s }
+      ticks = 1 + late / tick_length
+      wait = (now, tick_length * ticks - late)
     }
   })
 

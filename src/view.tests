@@ -136,24 +136,25 @@ fn check_keeps_time(spells: [BusyMs]) {
   }
 }
 
-// Up to the time of one step of the march.
-type BusyMs = Int where 0 <= it <= 350
+type BusyMs = Int where 0 <= it <= 750
 
-test "it keeps time however long each frame takes, up to a step" {
-  check_keeps_time(List.filled_by(351, ms => BusyMs(ms)))
+test "it keeps time however long each frame takes, up to three quarters of a second" {
+  // A parade isn't long enough for all of these times.
+  first = each(0..5)
+  check_keeps_time(List.filled_by(751, ms => BusyMs(ms)).filter(ms => ms % 5 == first))
 }
 
 test "it keeps time when frames take uneven times, too" (spells: List<BusyMs>) {
   check_keeps_time(spells.first_items(100))
 }
 
-test "after a longer hold-up she only goes one step, and then keeps time again" {
+test "after a longer hold-up she only goes one tick, and then keeps time again" {
   var game = Game.new()
-  game.session.advance(each(400ms, 1h))
+  game.session.advance(each(751ms, 1h))
   _ = game.screen()
-  expect game.app.parade.ticks == 7
+  expect game.app.parade.ticks == 1
   game.wait(3)
-  expect game.app.parade.ticks == 10
+  expect game.app.parade.ticks == 4
 }
 
 test "the time of a pause is never made up" {
