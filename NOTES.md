@@ -25,6 +25,7 @@
     doesn't use it.
 18. She loses ribbons just when a beam lands on a drummer while she's in their unsettled block,
     except in the 2 s after a back-up.
+19. Holding a key doesn't slow the march, and every press counts, in order.
 
 ## Other rules
 - A visit is one whole parade. Marching again is a new visit, and everyone can cheer again.
@@ -82,4 +83,9 @@
   save can't follow, such as one into a missing folder.
 - A book has both records for all three suns, and nothing else. A folder, a pipe, a device such as
   /dev/null, or a file of over 64 KB isn't one.
+- Ticks that a slow frame held back all pass before the next frame. After a gap of over 0.75 s, as
+  when the game was stopped, just one does.
+- Space or Enter that's held pauses and carries on by turns. Each time she carries on, the next tick
+  is a full 50 ms away, so a fast repeat holds her still.
+- Ctrl-L repaints the screen, unless it comes within a second of another Ctrl-L.
 - A terminal that's smaller than 80 by 24 crops the picture. Enlarging it shows the rest of the map.

@@ -9,6 +9,10 @@ seconds, and it ends with a map of the applause and the ribbons in each block.
 
 It's laid out for a UTF-8 terminal of at least 80 by 24, and a larger one shows more of the city.
 
+The march keeps time by the clock, even with a key held down, and every press counts. A terminal or
+a connection that can't keep up with the picture shows fewer frames, or shows them late. If it's so
+slow that frames come more than 0.75 s apart, the march slows too. A smaller window helps.
+
 ## Playing
 
 | Key | What it does |
@@ -149,9 +153,9 @@ the panels, people, shadows and blocks are.
 - **Everyone is within reach.** Under each sun, every step, lane and facing is tried, and each of the
   360 spectators has to be lit by one of them, and cheer.
 - **Whole parades.** A referee traces the light itself through parades that are danced at random, with
-  and without backing up. It checks every beam, every cheer and its worth, the ribbons, the pace and
-  the tally. It takes the city, its shadows, the route, the judges, the panels' places and the lines
-  of dots from the game.
+  and without backing up, and through perfect dances that back up anywhere. It checks every beam,
+  every cheer and its worth, the ribbons, the pace and the tally. It takes the city, its shadows, the
+  route, the judges, the panels' places and the lines of dots from the game.
 - **All 27 ribbons** are won by a known dance under each sun, for a known amount of applause.
 - **The record book,** with games that finish at once, a failing or slow disk, crashes, power cuts,
   files that aren't books, and folders that are missing.
@@ -163,11 +167,13 @@ the panels, people, shadows and blocks are.
 - **The keys,** including each arrow in every block, and every ASCII key in the map's first second.
   The whole program runs on a simulated terminal, for the sun that it opens with, and for late keys,
   Ctrl-C, Ctrl-Z and a signal on the map.
+- **The pace by the clock,** with frames of every length up to 0.75 s, and on a real terminal with a
+  key held. `slow/pace.stet` holds more keys, at up to 960 by 270, and is run by hand.
 - **The balance.** Robot dancers check that careful dancing beats whirling, and that a pose that's
   held all the way, with no backing up, wins nothing.
 
 ## The code
 
 The rules are in `src/parade.stet` and the modules that it imports, which know nothing of the screen.
-`src/view.stet` has the keys, and imports the modules that draw. `src/records.stet` reads and saves
-the record book.
+`src/view.stet` has the keys, and imports the modules that draw. `src/metronome.stet` and
+`src/backlog.stet` keep the march in time, and `src/records.stet` reads and saves the record book.
