@@ -83,8 +83,8 @@
   save can't follow, such as one into a missing folder.
 - A book has both records for all three suns, and nothing else. A folder, a pipe, a device such as
   /dev/null, or a file of over 64 KB isn't one.
-- Ticks that a slow frame held back all pass before the next frame. After a gap of over 0.75 s, as
-  when the game was stopped, just one does.
+- Ticks that a slow frame held back all pass before the next frame. If the first is over 0.75 s late,
+  as when the game was stopped, just that one does.
 - Space or Enter that's held pauses and carries on by turns. Each time she carries on, the next tick
   is a full 50 ms away, so a fast repeat holds her still.
 - Ctrl-L repaints the screen, unless it comes within a second of another Ctrl-L.

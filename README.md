@@ -11,7 +11,7 @@ It's laid out for a UTF-8 terminal of at least 80 by 24, and a larger one shows 
 
 The march keeps time by the clock, even with a key held down, and every press counts. A terminal or
 a connection that can't keep up with the picture shows fewer frames, or shows them late. If it's so
-slow that frames come more than 0.75 s apart, the march slows too. A smaller window helps.
+slow that a frame is held up for more than 0.75 s, the march slows too. A smaller window helps.
 
 ## Playing
 

@@ -3,10 +3,9 @@ import bytes { encode_to, try_decode }
 import extra/term_ui as ui
 import ./parade { tick_length }
 
-// A full terminal holds term_ui's timers up for at most 500 ms, and a frame takes some time too.
-// After a longer gap, as when the game was stopped, she doesn't leap through ground that nobody
-// saw.
-const max_gap = 750ms
+// A full terminal holds term_ui's timers up for at most 500 ms, and a frame takes some time too. If
+// a tick is any later than this, as when the game was stopped, she doesn't leap ahead unseen.
+const max_lateness = 750ms
 
 // When the latest tick came, and how long after that the next is due.
 type Wait = (Duration, Duration)
@@ -20,7 +19,8 @@ pub fn ticks_due() -> Int {
   ui.with_state("metronome", "march", first, try_decode<Wait>, encode_to<Wait>, (edit wait) => {
     (start, length) = wait
     if ui.after("{start}", length) {
-      late = if now - start <= max_gap { now - start - length } else { 0s }
+      var late = now - start - length
+      if late > max_lateness { late = 0s }
       ticks = 1 + late / tick_length
       wait = (now, tick_length * ticks - late)
     }

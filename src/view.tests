@@ -144,13 +144,17 @@ test "it keeps time however long each frame takes, up to three quarters of a sec
   check_keeps_time(List.filled_by(751, ms => BusyMs(ms)).filter(ms => ms % 5 == first))
 }
 
+test "it keeps time if the slowest of those begins between two ticks" {
+  check_keeps_time([BusyMs(each(1, 49)), 750])
+}
+
 test "it keeps time when frames take uneven times, too" (spells: List<BusyMs>) {
   check_keeps_time(spells.first_items(100))
 }
 
 test "after a longer hold-up she only goes one tick, and then keeps time again" {
   var game = Game.new()
-  game.session.advance(each(751ms, 1h))
+  game.session.advance(each(801ms, 1h))
   _ = game.screen()
   expect game.app.parade.ticks == 1
   game.wait(3)
