@@ -38,7 +38,9 @@ fn Counter.admit(edit self, input: [u8], now: MonotonicTime) -> Bool {
     if event is :unknown(sequence) { unknown_bytes += sequence.size }
   }
 
-  @keys = keys
+  // Up to two Escs can be waiting here that term_ui has timed out and handled. Too low a count only
+  // costs a drawing or two.
+  @keys = if is_mid_sequence { max(keys - 2, 0) } else { keys }
 
   // A key that term_ui can't name, such as the keypad's 5, runs the view but can't be counted off.
   is_mid_sequence or unknown_bytes != input.size

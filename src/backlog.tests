@@ -35,6 +35,11 @@ test "a hundred keys that arrive together are drawn no more often than one" {
   expect drawings_for(key.repeat(100)) <= drawings_for(key)
 }
 
+test "Escs that term_ui has already handled don't hold the next drawing back" {
+  for _ in 0..each(1..=4) { expect admits("\x1b") }
+  expect drawings_for(each("z", "\x1b", "\x1b[A", "\x1b\x1b\x1b")) > 0
+}
+
 test "if too many keys were counted, the view is drawn a moment later" {
   expect drawings_for("z", extra_bytes_counted: "zz") > 0
 }
