@@ -182,43 +182,45 @@ test "all 27 ribbons can be won under each sun" {
 }
 
 // One tick, in which these parts' beams end on Market Ave's judge.
-data Beat { parts: List<Part> = [], here: Block = :market, ruling: Ruling = :may_win }
+data Exposure { parts: List<Part> = [], here: Block = :market, ruling: Ruling = :may_win }
 
-fn ribbons_after(beats: [Beat]) -> List<Part> {
+fn ribbons_after(exposures: [Exposure]) -> List<Part> {
   var contest = Contest.new(), crowd = Crowd.new()
   end = judge_of(:market).center()
-  for beat in beats {
-    beams = beat.parts.map(part => {
+  for exposure in exposures {
+    beams = exposure.parts.map(part => {
       Beam { mirror: Mirror { part, at: end, facing: 0 }, bearing: 0, length: 0, end }
     })
 
     crowd.watch(beams.map(beam => beam.target()), Cheer { applause: 1, tick: 0 })
-    contest.watch(beams, crowd, beat.here, beat.ruling)
+    contest.watch(beams, crowd, exposure.here, exposure.ruling)
   }
 
   contest.card(:market).ribbons.list()
 }
 
 test "a flash wins for every part that touched the judge, together or in turn, once it passes" {
-  flash = [Beat { parts: [:left_arm] }, Beat { parts: [:cape, :right_arm] }]
+  flash = [Exposure { parts: [:left_arm] }, Exposure { parts: [:cape, :right_arm] }]
   expect ribbons_after(flash) == []
-  expect ribbons_after(flash + [Beat {}]) == [:cape, :left_arm, :right_arm]
+  expect ribbons_after(flash + [Exposure {}]) == [:cape, :left_arm, :right_arm]
 }
 
 test "parts that take turns can add up to a glare, and light during the squint wins nothing" {
-  glare = List.filled(3, Beat { parts: [:cape] }) + List.filled(3, Beat { parts: [:left_arm] })
-  flash = [Beat { parts: [:right_arm] }, Beat {}]
-  expect ribbons_after(glare + List.filled(49, Beat {}) + flash) == []
-  expect ribbons_after(glare + List.filled(50, Beat {}) + flash) == [:right_arm]
+  glare =
+    List.filled(3, Exposure { parts: [:cape] }) + List.filled(3, Exposure { parts: [:left_arm] })
+  flash = [Exposure { parts: [:right_arm] }, Exposure {}]
+  expect ribbons_after(glare + List.filled(49, Exposure {}) + flash) == []
+  expect ribbons_after(glare + List.filled(50, Exposure {}) + flash) == [:right_arm]
 }
 
 test "where she is, and whether the band can see, only matter as the flash passes" {
-  lit = Beat { parts: [:cape] }
-  expect ribbons_after([Beat { ..lit, here: :station }, Beat {}]) == [:cape]
+  lit = Exposure { parts: [:cape] }
+  expect ribbons_after([Exposure { ..lit, here: :station }, Exposure {}]) == [:cape]
   dazzled = each(Ruling.keeps, Ruling.loses)
-  expect ribbons_after([Beat { ..lit, ruling: dazzled }, Beat {}]) == [:cape]
+  expect ribbons_after([Exposure { ..lit, ruling: dazzled }, Exposure {}]) == [:cape]
 
   // A flash that was wasted isn't kept for later.
-  wasted = each(Beat { here: :station }, Beat { here: :chapel }, Beat { ruling: dazzled })
-  expect ribbons_after([lit, wasted, Beat {}]) == []
+  wasted =
+    each(Exposure { here: :station }, Exposure { here: :chapel }, Exposure { ruling: dazzled })
+  expect ribbons_after([lit, wasted, Exposure {}]) == []
 }

@@ -1,5 +1,8 @@
-// Dances whose results are known. "d 3" means that d is pressed just after the tick at 3 s.
-// For b, the game is paused first, and marches on afterward. Pauses don't count toward the time.
+// What a dance means, for every test that performs one, and some dances whose results are known.
+//
+// "d 3" means that d is pressed just after the tick at 3 s of marching. Keys are pressed in the
+// order of their times, and those that share a time in the order written. For b, the game is paused
+// first, and marches on afterward.
 import ./city { Sun }
 import ./parade { Parade, tick_length }
 
@@ -18,6 +21,9 @@ pub const opening = "d 3, x 3.5, a 4, z 5.5, d 10.5, s 16.5, a 22.5, s 29"
 // In the morning it wins 661 applause, and no ribbons.
 pub const whirl = "d 0, z 0, x 0"
 
+// It has every key, and its last ones are written out of order.
+pub const every_key = opening + ", Right 23, Left 27, Up 12, Down 14, b 20"
+
 // Each wins all 27 ribbons.
 pub fn perfect(sun: Sun) -> Text {
   match sun {
@@ -31,14 +37,57 @@ pub fn perfect(sun: Sun) -> Text {
   }
 }
 
-pub data Press { key: Text, at: Duration }
+// `word` is how a dance writes the key, and `typed` is what a terminal sends for it.
+pub table DanceKey | word: Str | typed: Str {
+  a                | "a"       | "a"
+  s                | "s"       | "s"
+  d                | "d"       | "d"
+  z                | "z"       | "z"
+  x                | "x"       | "x"
+  b                | "b"       | " b "
+  up               | "Up"      | "\x1b[A"
+  down             | "Down"    | "\x1b[B"
+  right            | "Right"   | "\x1b[C"
+  left             | "Left"    | "\x1b[D"
+}
 
-pub fn presses(dance: Str) -> List<Press> {
-  dance.split(',').filter(piece => not piece.is_blank()).map(piece => {
-    (key, some(time)) = piece.trim().cut(' ') else panic("a press has a key and a time")
-    seconds = time.to_float() else panic("a time is a number")
-    Press { key, at: Duration.from_ms((1000.0 * seconds).round().to_int() else panic("finite")) }
-  })
+// Does what the key should, for a test that has no view.
+pub fn perform(edit parade: Parade, key: DanceKey) {
+  match key {
+    :a => parade.pose.spin = :counterclockwise
+    :s => parade.pose.spin = :still
+    :d => parade.pose.spin = :clockwise
+    :z => parade.pose.is_left_open = not parade.pose.is_left_open
+    :x => parade.pose.is_right_open = not parade.pose.is_right_open
+    :b => parade.back_up()
+    :up => parade.sidestep(:north)
+    :down => parade.sidestep(:south)
+    :right => parade.sidestep(:east)
+    :left => parade.sidestep(:west)
+  }
+}
+
+pub data Press { key: DanceKey, at: Duration }
+
+// A dance's presses before `until`, in the order that they're made.
+pub fn presses(dance: Str, until: Duration = 1h) -> List<Press> {
+  written = dance.split(',').filter(piece => not piece.is_blank()).map(piece => parse_press(piece))
+  written.filter(press => press.at < until).sorted_by(press => press.at)
+}
+
+fn parse_press(text: Str) -> Press {
+  (word, some(time)) = text.trim().cut(' ') else panic("a press has a key and a time")
+  key = DanceKey.all.first_where(known => known.word == word) else panic("no dance has {word}")
+  seconds = time.to_float() else panic("a time is a number")
+  ms = (1000.0 * seconds).round().to_int() else panic("a time is finite")
+  if ms % tick_length.ms() != 0 { panic("no tick comes at {time} s") }
+  Press { key, at: Duration.from_ms(ms) }
+}
+
+test "a dance's keys come in the order of their times, and ties in the order written" {
+  dance = "d 3, s 9, b 9, a 9, Right 0.05"
+  expect presses(dance).map(press => press.key) == [:right, :d, :s, :b, :a]
+  expect presses(dance, until: 9s).map(press => press.at) == [50ms, 3s]
 }
 
 pub fn time_of(parade: Parade) -> Duration { tick_length * parade.ticks }
@@ -46,34 +95,23 @@ pub fn time_of(parade: Parade) -> Duration { tick_length * parade.ticks }
 // Dances until the time is up or the parade is over, and calls `watch` after each tick.
 pub fn follow(sun: Sun, dance: Str, until: Duration, watch: fn(Parade)) -> Parade {
   var parade = Parade.new(sun)
-  keys = presses(dance)
-  while time_of(parade) < until and not parade.is_over() {
-    for press in keys {
-      if press.at == time_of(parade) { perform(edit parade, press.key) }
-    }
+  for press in presses(dance, until) {
+    march_to(edit parade, press.at, watch)
+    if parade.is_over() { break }
+    perform(edit parade, press.key)
+  }
 
+  march_to(edit parade, until, watch)
+  parade
+}
+
+fn march_to(edit parade: Parade, time: Duration, watch: fn(Parade)) {
+  while time_of(parade) < time and not parade.is_over() {
     parade.tick()
     watch(parade)
   }
-
-  parade
 }
 
 pub fn danced(sun: Sun, dance: Str, until: Duration = 1h) -> Parade {
   follow(sun, dance, until, _ => {})
-}
-
-fn perform(edit parade: Parade, key: Str) {
-  match key {
-    "a" => parade.pose.spin = :counterclockwise
-    "s" => parade.pose.spin = :still
-    "d" => parade.pose.spin = :clockwise
-    "z" => parade.pose.is_left_open = not parade.pose.is_left_open
-    "x" => parade.pose.is_right_open = not parade.pose.is_right_open
-    "b" => parade.back_up()
-    "Up" => parade.sidestep(:north)
-    "Down" => parade.sidestep(:south)
-    "Left" => parade.sidestep(:west)
-    else => panic("no dance has {key}")
-  }
 }

@@ -2,8 +2,9 @@
 import extra/tui
 import server/scenarios { HostProcess, read_file, set_disk_fault, start_command, wait }
 import ./dances
+import ./finale
 import ./main
-import ./parade { Parade }
+import ./parade { Parade, tick_length }
 import ./street
 import ./title
 
@@ -40,11 +41,16 @@ fn Player.press_after(self, time: Duration, keys: Str) {
 // terminal is tiny until then.
 fn Player.march_to_map(edit self, dance: Str = "") {
   @resize(10, 2)
-  @game.type_text("\r")
+
+  // Keys are typed halfway between two ticks, so that they can't race with either.
+  @press_after(tick_length / 2, "\r")
   var time = 0s
   for press in dances.presses(dance) {
-    @press_after(press.at - time, press.key)
+    @press_after(press.at - time, press.key.typed)
     time = press.at
+
+    // After a pause, the ticks are counted from the key that ended it.
+    if press.key is :b { wait(tick_length / 2) }
   }
 
   wait(100s - time)
@@ -64,6 +70,18 @@ test "the game opens in the morning sun" with scenarios {
     var morning = tui.Frame.new((80, 23 - title.rows))
     street.draw(edit morning, Parade.new(:morning))
     expect player.screen().lines()[title.rows..23] == morning.text().lines()
+  })
+}
+
+test "a dance that's typed at the terminal brings the map that it does with no view"
+    with scenarios {
+  set_time_limit(120s)
+  var map = tui.Frame.new((80, 23))
+  finale.draw(edit map, dances.danced(:morning, dances.every_key), :no_home)
+  scenarios.run(main.main, autostart: false, settings: ["HOME="], () => {
+    var player = Player.new()
+    player.march_to_map(dances.every_key)
+    expect player.screen().trim_end() == map.text().trim_end()
   })
 }
 

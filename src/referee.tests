@@ -3,27 +3,15 @@
 // far the march should have got.
 import ./city { Sun }
 import ./contest
-import ./costume { Mirror, Part, Pose, Spin }
-import ./dances
+import ./costume { Mirror, Part, Pose }
+import ./dances { DanceKey }
 import ./geometry { Dot, Tile }
-import ./parade { Parade }
-import ./route { Block, Heading }
+import ./parade { Parade, tick_length }
+import ./route { Block }
 import ./tally { Tally }
 
-type Move = spin(Spin) | step(Heading) | left_arm | right_arm | back_up
-
-// A move, and how many ticks pass before the next.
-data Beat { move: Move, rest: u8 }
-
-fn perform(edit parade: Parade, move: Move) {
-  match move {
-    :spin(spin) => parade.pose.spin = spin
-    :step(heading) => parade.sidestep(heading)
-    :left_arm => parade.pose.is_left_open = not parade.pose.is_left_open
-    :right_arm => parade.pose.is_right_open = not parade.pose.is_right_open
-    :back_up => parade.back_up()
-  }
-}
+// A key, and how many ticks she rests for after the one that follows it.
+data Beat { key: DanceKey, rest: u8 }
 
 // An unbroken run of ticks with light on one face, and the parts that threw it.
 data Spell { first: Int, last: Int, parts: Set<Part> = Set() }
@@ -166,15 +154,15 @@ fn cheer_tick(spells: [Spell], last_tick: Int) -> Int? {
   none
 }
 
-// Repeats the routine until the parade is over.
-fn judge(sun: Sun, routine: [Beat]) -> Parade {
+// Repeats the routine until the parade is over, with the referee watching.
+fn refereed(sun: Sun, routine: [Beat]) -> Parade {
   var parade = Parade.new(sun)
   var referee = Referee { sun, faces: Set.of(parade.crowd.people.keys()) }
   while not parade.is_over() {
     for beat in routine {
       if parade.is_over() { break }
-      perform(edit parade, beat.move)
-      if beat.move is :back_up { referee.note_back_up(parade.ticks) }
+      dances.perform(edit parade, beat.key)
+      if beat.key is :b { referee.note_back_up(parade.ticks) }
       for _ in 0..=beat.rest {
         if parade.is_over() { break }
         parade.tick()
@@ -205,67 +193,51 @@ fn judge(sun: Sun, routine: [Beat]) -> Parade {
 
 test "a busy routine gets just the light, the cheers and the pace that the referee expects" {
   routine = [
-    Beat { move: :spin(:clockwise), rest: 30 },
-    Beat { move: :left_arm, rest: 3 },
-    Beat { move: :step(:north), rest: 0 },
-    Beat { move: :spin(:still), rest: 8 },
-    Beat { move: :step(:west), rest: 0 },
-    Beat { move: :spin(:counterclockwise), rest: 17 },
-    Beat { move: :right_arm, rest: 2 },
+    Beat { key: :d, rest: 30 },
+    Beat { key: :z, rest: 3 },
+    Beat { key: :up, rest: 0 },
+    Beat { key: :s, rest: 8 },
+    Beat { key: :left, rest: 0 },
+    Beat { key: :a, rest: 17 },
+    Beat { key: :x, rest: 2 },
   ]
-  parade = judge(each(Sun.all), routine)
+  parade = refereed(each(Sun.all), routine)
   expect parade.crowd.applause() > 200 and parade.delay() > 0s
 }
 
 test "so does rocking the cape with both arms open, which wins some of the ribbons" {
   rest = each(u8(9), u8(19), u8(29))
-  rocking = [Beat { move: :spin(:counterclockwise), rest }, Beat { move: :spin(:clockwise), rest }]
-  arms = [Beat { move: :left_arm, rest: 0 }, Beat { move: :right_arm, rest: 0 }]
-  parade = judge(each(Sun.all), arms + List.filled(200, rocking).flat_map(beats => beats))
+  rocking = [Beat { key: :a, rest }, Beat { key: :d, rest }]
+  arms = [Beat { key: :z, rest: 0 }, Beat { key: :x, rest: 0 }]
+  parade = refereed(each(Sun.all), arms + List.filled(200, rocking).flat_map(beats => beats))
   expect 0 < parade.contest.total() < 27
 }
 
 test "so does rocking it and backing up, round a corner or by more than a block" {
-  rocking = [
-    Beat { move: :spin(:counterclockwise), rest: 19 },
-    Beat { move: :spin(:clockwise), rest: 19 },
-  ]
-  arms = [Beat { move: :left_arm, rest: 0 }, Beat { move: :right_arm, rest: 0 }]
+  rocking = [Beat { key: :a, rest: 19 }, Beat { key: :d, rest: 19 }]
+  arms = [Beat { key: :z, rest: 0 }, Beat { key: :x, rest: 0 }]
   before = List.filled(each(7, 13), rocking).flat_map(beats => beats)
   after = List.filled(200, rocking).flat_map(beats => beats)
   parade =
-    judge(each(Sun.all), arms + before + List.filled(4, Beat { move: :back_up, rest: 0 }) + after)
+    refereed(each(Sun.all), arms + before + List.filled(4, Beat { key: :b, rest: 0 }) + after)
   expect parade.back_ups_left == 0
 }
 
 test "so does any other routine" (sun: Sun, opening: Beat, rest: List<Beat>) {
   set_time_limit(120s)
-  _ = judge(sun, [opening] + rest)
-}
-
-table move_for(key: Str) -> Move {
-  "a"    => :spin(:counterclockwise)
-  "s"    => :spin(:still)
-  "d"    => :spin(:clockwise)
-  "z"    => :left_arm
-  "x"    => :right_arm
-  "Up"   => :step(:north)
-  "Down" => :step(:south)
-  "Left" => :step(:west)
-  else   => panic("no perfect dance has {key}")
+  _ = refereed(sun, [opening] + rest)
 }
 
 // A perfect dance's first ticks. Random routines seldom hold any ribbons to lose.
 fn perfect_start(sun: Sun, ticks: Int) -> List<Beat> {
-  var beats = List<Beat>(), move = Move.spin(:still), since = 0
-  for press in dances.presses(dances.perfect(sun)) {
-    tick = press.at.ms() / 50
-    if tick >= ticks { break }
-    beats.push(Beat { move, rest: u8(tick - since - 1) })
-    (move, since) = (move_for(press.key), tick)
+  var beats = List<Beat>(), key = DanceKey.s, since = 0
+  for press in dances.presses(dances.perfect(sun), until: tick_length * ticks) {
+    tick = press.at / tick_length
+    beats.push(Beat { key, rest: u8(tick - since - 1) })
+    (key, since) = (press.key, tick)
   }
 
-  beats + [Beat { move, rest: u8(ticks - since - 1) }]
+  beats + [Beat { key, rest: u8(ticks - since - 1) }]
 }
 
 // A perfect dance lasts 2,016 ticks.
@@ -278,36 +250,33 @@ test "so does backing up anywhere in a perfect dance, whatever she does next" (
   next: List<Beat>,
 ) {
   set_time_limit(120s)
-  _ = judge(sun, perfect_start(sun, tick) + [Beat { move: :back_up, rest }] + next)
+  _ = refereed(sun, perfect_start(sun, tick) + [Beat { key: :b, rest }] + next)
 }
 
 test "so does backing up early in each block, and whirling" {
   set_time_limit(120s)
   start = perfect_start(:morning, 224 * each(1..9) + 68)
-  whirl = Beat { move: :spin(each(Spin.clockwise, Spin.counterclockwise)), rest: 255 }
-  _ = judge(:morning, start + [Beat { move: :back_up, rest: 0 }, whirl])
+  whirl = Beat { key: each(DanceKey.d, DanceKey.a), rest: 255 }
+  _ = refereed(:morning, start + [Beat { key: :b, rest: 0 }, whirl])
 }
 
 test "so does backing up late in each block, with a second back-up soon after" {
   set_time_limit(120s)
   start = perfect_start(:morning, 224 * each(1..=9) - 10)
-  _ = judge(
+  _ = refereed(
     :morning,
     start + [
-      Beat { move: :back_up, rest: 0 },
-      Beat { move: :spin(:clockwise), rest: each(u8(20), u8(100)) },
-      Beat { move: :back_up, rest: 255 },
+      Beat { key: :b, rest: 0 },
+      Beat { key: :d, rest: each(u8(20), u8(100)) },
+      Beat { key: :b, rest: 255 },
     ],
   )
 }
 
 test "so does trying to back up at the very start, or with none left" {
-  (back_up, rest) = (Move.back_up, each(u8(0), u8(20)))
-  spent = List.filled(each(0, 3), Beat { move: back_up, rest })
-  _ = judge(
-    :morning,
-    spent + [Beat { move: back_up, rest: 0 }, Beat { move: :spin(:clockwise), rest: 59 }],
-  )
+  rest = each(u8(0), u8(20))
+  spent = List.filled(each(0, 3), Beat { key: :b, rest })
+  _ = refereed(:morning, spent + [Beat { key: :b, rest: 0 }, Beat { key: :d, rest: 59 }])
 }
 
 test "a pose that's held all the way wins no cheer at all" (sun: Sun, pose: Pose) {

@@ -247,7 +247,7 @@ fn Game.in_outside_lane(arrow: Str) -> Game {
 
 // Marches until this long after Enter, without drawing each tick, and returns the status row.
 fn Game.status_at(edit self, time: Duration) -> Text {
-  while tick_length * @app.parade.ticks < time { @app.tick() }
+  while @app.stage is :marching and dances.time_of(@app.parade) < time { @app.tick() }
   @screen().lines()[0]
 }
 
@@ -272,15 +272,9 @@ test "a panel that a drummer has covered can dazzle once it's clear" {
 // Sets off from the title, and presses the keys that come before `until`.
 fn Game.dance(edit self, dance: Str, until: Duration = 1h) {
   @press("\r")
-  for press in dances.presses(dance).filter(press => press.at < until) {
+  for press in dances.presses(dance, until) {
     _ = @status_at(press.at)
-    @press(match press.key {
-      "b" => " b "
-      "Up" => up
-      "Down" => down
-      "Left" => left
-      else => press.key
-    })
+    @press(press.key.typed)
   }
 }
 
@@ -289,6 +283,13 @@ fn Game.in_morning(book: Path? = "records") -> Game {
   var game = Game { app: App.new(:morning), session: ui.Session.new((80, 24)), book }
   _ = game.screen()
   game
+}
+
+test "a dance ends the same through the view as with no view" {
+  var game = Game.in_morning()
+  game.dance(dances.every_key)
+  game.finish()
+  expect game.app.parade == dances.danced(:morning, dances.every_key)
 }
 
 test "the ribbons are shown under the status row, and starting over gives them all back" {
