@@ -1,6 +1,7 @@
 import ./city { Sun }
 import ./costume { Pose, Spin }
 import ./dances { danced }
+import ./screens { marked_in, squeezed }
 
 fn expected_advice(parade: Parade) -> Text {
   dazzled = parade.band.drummers.count(drummer => drummer.dazzled_for > 0)
@@ -26,7 +27,7 @@ test "the status row tells the truth on every tick of a parade" {
     expected = "{number + 1}/9 {Block.all[number].title} Applause {applause}"
       + " Cheer +{parade.beams().size.clamp(1, groove)}"
       + " Groove {"♪".repeat(groove)}{"·".repeat(7 - groove)} {expected_advice(parade)}"
-    expect frame.text().words().list().join(" ") == expected
+    expect squeezed(frame.text()) == expected
 
     advice_seen.add(expected_advice(parade))
     parade.tick()
@@ -43,7 +44,7 @@ test "the row of keys marks the spin and the arms that are on" {
   parade.pose = Pose { facing: 0, spin, is_left_open, is_right_open }
   draw_keys(edit frame, parade, "")
 
-  marked = frame.runs()[0].filter(run => run.style.reverse).map(run => run.text.trim()).join(",")
+  marked = marked_in(frame, 0).map(text => text.trim()).join(",")
   expect marked
     == label
       + (if is_left_open { ",z left arm" } else { "" })
@@ -118,5 +119,5 @@ test "the row says so while she's back in a block whose ribbons are settled" {
     (16.8s, "Here ★ cape ★ left arm ★ right arm RIGHT ARM RIBBON WON!"),
   )
   parade = danced(:morning, "d 3, x 3.5, a 4, z 5.5, d 10.5, s 16.5, b 16.5", time)
-  expect ribbon_row(parade).text().words().list().join(" ") == "Ribbons 6/27 {words}"
+  expect squeezed(ribbon_row(parade).text()) == "Ribbons 6/27 {words}"
 }

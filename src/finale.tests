@@ -1,6 +1,7 @@
 import ./book { no_score }
 import ./city { Sun }
 import ./costume { Pose }
+import ./screens { place_of, squeezed }
 
 const no_records: Standing = :kept(no_score, no_score)
 
@@ -27,13 +28,6 @@ const moves = Map.of_pairs([('↑', (0, -1)), ('→', (1, 0)), ('↓', (0, 1)), 
 
 // An arrow on the map, and the shading that leads on from it, with each cell's column and row.
 data Stretch { arrow: Char, shades: Set<Char> = Set(), cells: List<(Int, Int)> = [] }
-
-// The column and row at which this text begins.
-fn place_of(frame: Frame, text: Str) -> (Int, Int) {
-  lines = frame.text().lines()
-  row = lines.find_where(line => line.contains(text)) else panic("{text} isn't drawn")
-  (lines[row].cut_text(text).0.char_count(), row)
-}
 
 // Follows the arrows from the start to the finish line, as a player would.
 fn read_route(frame: Frame) -> List<Stretch> {
@@ -155,7 +149,7 @@ test "the total of ribbons comes with its medal, or with how many more bronze ne
     (24, "gold medal"),
     (27, "gold medal"),
   )
-  expect ribbon_summary(total).map(run => run.text).join("").words().list().join(" ")
+  expect squeezed(ribbon_summary(total).map(run => run.text).join(""))
     == "{total} of 27 ribbons · {prize} · key: ★ cape ★ left arm ★ right arm"
 }
 

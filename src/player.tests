@@ -5,6 +5,7 @@ import ./dances
 import ./finale
 import ./main
 import ./parade { Parade, tick_length }
+import ./screens { marked_in }
 import ./street
 import ./title
 
@@ -63,8 +64,7 @@ fn Player.march_to_map(edit self, dance: Str = "") {
 test "the game opens in the morning sun" with scenarios {
   scenarios.run(main.main, autostart: false, () => {
     var player = Player.new()
-    expect player.frame().runs()[10].filter(run => run.style.reverse).map(run => run.text)
-      == [" morning "]
+    expect marked_in(player.frame(), 10) == [" morning "]
 
     // The shadows, the beams and the sun's label all show in the text.
     var morning = tui.Frame.new((80, 23 - title.rows))
@@ -91,8 +91,7 @@ test "keys that arrive together all count, and odd input never blanks the screen
     var player = Player.new()
     player.game.type_text("\r" + "z".repeat(times))
     wait(100ms)
-    expect player.frame().runs()[23].any(run => run.text == " z left arm " and run.style.reverse)
-      == is_open
+    expect marked_in(player.frame(), 23).has(" z left arm ") == is_open
 
     player.game.type_text(" ")
     wait(100ms)

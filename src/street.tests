@@ -1,6 +1,7 @@
 // Reads the picture back a cell at a time, and holds it to the rules.
 import ./dances
 import ./route { Heading }
+import ./screens { place_of }
 import ./spectator { Spectator }
 
 data Cell { glyph: Char, style: Style }
@@ -21,9 +22,10 @@ fn Picture.new(parade: Parade, size: (Int, Int)) -> Picture {
   var frame = Frame.new(size)
   draw(edit frame, parade)
 
-  (dancer, sun) = (find_text(frame, "()"), find_text(frame, " ☼ sun"))
-  left = 2 * parade.dancer_tile().x - dancer.column
-  top = parade.dancer_tile().y - dancer.row
+  (dancer_column, dancer_row) = place_of(frame, "()")
+  (sun_column, sun_row) = place_of(frame, " ☼ sun")
+  left = 2 * parade.dancer_tile().x - dancer_column
+  top = parade.dancer_tile().y - dancer_row
 
   var cells = Map<Spot, Cell>(), judge_mark: (Char, Spot)? = none
   for row, runs in frame.runs() {
@@ -36,22 +38,14 @@ fn Picture.new(parade: Parade, size: (Int, Int)) -> Picture {
         if not cell.glyph.is_space() and cell.glyph is not 'a'..='z' {
           judge_mark = (cell.glyph, spot)
         }
-      } else if row != sun.row or not (0 <= column - sun.column < 7) {
+      } else if row != sun_row or not (0 <= column - sun_column < 7) {
         cells[spot] = cell
       }
     }
   }
 
-  sun_label = Spot { column: left + sun.column, row: top + sun.row }
+  sun_label = Spot { column: left + sun_column, row: top + sun_row }
   Picture { cells, top_left: Spot { column: left, row: top }, sun_label, judge_mark }
-}
-
-fn find_text(frame: Frame, text: Str) -> Spot {
-  for row, line in frame.text().lines() {
-    if line.cut_text(text) is (before, some(_)) { return Spot { column: before.char_count(), row } }
-  }
-
-  panic("{text} isn't drawn")
 }
 
 // Shows `check` a hundred or so pictures from one parade, under each sun. She whirls through all

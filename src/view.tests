@@ -10,6 +10,7 @@ import ./dances
 import ./parade { tick_length }
 import ./records
 import ./route
+import ./screens { has_beam, marked_in, place_of, squeezed }
 
 with Fs, Disk, FileInfo, FileControl = FakeDisk.new(), Backlog = Counter.new()
 
@@ -68,11 +69,6 @@ fn Game.wait(edit self, ticks: Int) {
   }
 }
 
-// The row on which this text is first drawn.
-fn Game.row_of(edit self, text: Str) -> Int? {
-  @screen().lines().find_where(line => line.contains(text))
-}
-
 test "the parade marches by itself" {
   var game = Game.new()
   expect game.screen().contains("Station Row")
@@ -82,15 +78,9 @@ test "the parade marches by itself" {
 
 test "an arrow moves the dancer across the street" {
   var game = Game.new()
-  expect game.row_of("()") == 12
+  expect place_of(game.frame(), "()").1 == 12
   game.press(up)
-  expect game.row_of("()") == 11
-}
-
-// The column and row at which the dancer is drawn.
-fn Game.dancer(edit self) -> (Int, Int) {
-  row = @row_of("()") else panic("she's on the screen")
-  (@screen().lines()[row].cut_text("()").0.char_count(), row)
+  expect place_of(game.frame(), "()").1 == 11
 }
 
 test "in every block, the two arrows that are offered move her their way, and the others don't" {
@@ -106,9 +96,10 @@ test "in every block, the two arrows that are offered move her their way, and th
       is_across = (rows == 0) == (block.heading is :north | :south)
       expect game.screen().lines()[23].contains(label) == is_across
 
-      (column, row) = game.dancer()
+      (column, row) = place_of(game.frame(), "()")
       game.press(key)
-      expect game.dancer() == if is_across { (column + columns, row + rows) } else { (column, row) }
+      expect place_of(game.frame(), "()")
+        == if is_across { (column + columns, row + rows) } else { (column, row) }
     }
   }
 }
@@ -206,10 +197,6 @@ test "every press counts, even among those that arrive at once" {
   expect game.app.parade.pose.is_left_open == is_open
 }
 
-fn has_beam(screen: Str) -> Bool {
-  screen.char_list().any(char => char is '\u{2801}'..='\u{28ff}')
-}
-
 test "beams are drawn in the sun, and not in a shadow" {
   var game = Game.new()
   expect has_beam(game.screen())
@@ -296,11 +283,9 @@ test "the ribbons are shown under the status row, and starting over gives them a
   var game = Game.in_morning()
   game.dance(dances.three_ribbons, until: 5s)
   expect game.status_at(5s).contains("Station Row")
-  expect game.screen().lines()[1].words().list().join(" ")
-    == "Ribbons 2/27 Here ★ cape ☆ left arm ★ right arm RIGHT ARM RIBBON WON!"
+  expect game.row(1) == "Ribbons 2/27 Here ★ cape ☆ left arm ★ right arm RIGHT ARM RIBBON WON!"
   game.press(" r\r")
-  expect game.screen().lines()[1].words().list().join(" ")
-    == "Ribbons 0/27 Here ☆ cape ☆ left arm ☆ right arm"
+  expect game.row(1) == "Ribbons 0/27 Here ☆ cape ☆ left arm ☆ right arm"
 }
 
 test "rehearsing wins no ribbons" {
@@ -312,7 +297,7 @@ test "rehearsing wins no ribbons" {
 
 test "the sun is marked where its light comes from, and the player is told to face it" {
   var game = Game.new()
-  expect game.row_of("☼ sun") == 22
+  expect place_of(game.frame(), "☼ sun").1 == 22
   game.app.parade.pose.facing = game.app.parade.sun.bearing
   expect game.screen().contains("Spin cape to the sun")
 }
@@ -337,8 +322,7 @@ test "the route ends with a map that has each block's own applause under its nam
     fans = game.app.parade.crowd.people.values()
       .filter(person => person.block == block and person.cheer is not none)
     score = "{fans.sum(fan => fan.applause())} from {fans.size}/40".char_list()
-    row = game.row_of(block.title) else panic("every block is named")
-    column = game.screen().lines()[row].cut_text(block.title).0.char_count()
+    (column, row) = place_of(game.frame(), block.title)
     expect lines[row + 1][column..column + score.size] == score
   }
 
@@ -410,8 +394,7 @@ test "the title marks the sun that's chosen" {
   var game = Game.at_title()
   for name in ["evening", "morning", "midday"] {
     game.press("t")
-    expect game.frame().runs()[10].filter(run => run.style.reverse).map(run => run.text)
-      == [" {name} "]
+    expect marked_in(game.frame(), 10) == [" {name} "]
   }
 }
 
@@ -537,7 +520,7 @@ test "the map can be drawn at any size" {
   }
 }
 
-fn Game.row(edit self, row: Int) -> Text { @screen().lines()[row].words().list().join(" ") }
+fn Game.row(edit self, row: Int) -> Text { squeezed(@screen().lines()[row]) }
 
 fn Game.records_at_title(edit self) -> Text {
   expect @app.stage == :rehearsing
