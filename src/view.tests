@@ -1,5 +1,3 @@
-// A Session runs the view with no terminal.
-
 import io
 import system { FakeDisk }
 import extra/tui
@@ -7,84 +5,29 @@ import ./backlog { Backlog, Counter }
 import ./book
 import ./city { Sun }
 import ./dances
-import ./parade { tick_length }
+import ./game { Game, down, left, right, up }
 import ./records
 import ./route
-import ./screens { has_beam, marked_in, place_of, squeezed }
+import ./screens { has_beam, marked_in, place_of }
 
 with Fs, Disk, FileInfo, FileControl = FakeDisk.new(), Backlog = Counter.new()
 
-const up = "\x1b[A"
-const down = "\x1b[B"
-const right = "\x1b[C"
-const left = "\x1b[D"
-
-type Game { app: App, session: ui.Session, book: Path? = "records" }
-
-// The cape is square on to the midday sun.
-fn Game.at_title(size: (Int, Int) = (80, 24)) -> Game {
-  var game = Game { app: App.new(:midday), session: ui.Session.new(size) }
-  game.app.parade.pose.facing = 15
-  _ = game.screen()
-  game
-}
-
-// A game in which the parade has just set off.
-fn Game.new() -> Game {
-  var game = Game.at_title()
-  game.press("\r")
-  game
-}
-
-fn Game.frame(edit self) -> tui.Frame {
-  is_save_due = @app.stage is :just_finished and @app.standing is none
-  frame =
-    @session.render((edit provider) => with ui.View = edit provider { show(edit @app, @book) })
-
-  // A session's clock stands still during a save, and a terminal's doesn't.
-  if is_save_due { @session.advance(@app.time_to_save) }
-  frame
-}
-
-fn Game.screen(edit self) -> Text { @frame().text() }
-
-// The screen without its two status rows.
-fn Game.street(edit self) -> Text { @screen().lines()[2..].join("\n") }
-
-// The screen without its bottom row.
-fn Game.above_keys(edit self) -> List<List<tui.Run>> { @frame().runs()[..23] }
-
-fn Game.keys_offered(edit self) -> Text { @frame().runs()[23].map(run => run.text).join("").trim() }
-
-fn Game.press(edit self, keys: Str) {
-  _ = Backlog.admit(keys.bytes, Clock.monotonic())
-  @session.send_keys(keys)
-  _ = @screen()
-}
-
-fn Game.wait(edit self, ticks: Int) {
-  for _ in 0..ticks {
-    @session.advance(tick_length)
-    _ = @screen()
-  }
-}
-
 test "the parade marches by itself" {
-  var game = Game.new()
+  var game = Game.in_midday_march()
   expect game.screen().contains("Station Row")
   game.wait(14)
   expect game.app.parade.step() == 2
 }
 
 test "an arrow moves the dancer across the street" {
-  var game = Game.new()
+  var game = Game.in_midday_march()
   expect place_of(game.frame(), "()").1 == 12
   game.press(up)
   expect place_of(game.frame(), "()").1 == 11
 }
 
 test "in every block, the two arrows that are offered move her their way, and the others don't" {
-  var game = Game.new()
+  var game = Game.in_midday_march()
   for block in route.Block.all {
     while game.app.parade.step() < 32 * Int(block) + 16 { game.app.tick() }
     for (key, label, columns, rows) in [
@@ -105,7 +48,7 @@ test "in every block, the two arrows that are offered move her their way, and th
 }
 
 test "the march keeps time by the clock, however fast the keys come" {
-  var game = Game.new()
+  var game = Game.in_midday_march()
   for _ in 0..70 {
     game.session.advance(10ms)
     game.press("s{up}{down}")
@@ -116,7 +59,7 @@ test "the march keeps time by the clock, however fast the keys come" {
 
 // The game is busy for each of these times in turn, and then finds some keys waiting.
 fn check_keeps_time(spells: [BusyMs]) {
-  var game = Game.new(), time = 0
+  var game = Game.in_midday_march(), time = 0
   game.session.resize((20, 6))
   keys = ["", "a", "s", "d", "z", "x", "k", up, down, "zzz{up}"]
   for index, ms in spells {
@@ -144,7 +87,7 @@ test "it keeps time when frames take uneven times, too" (spells: List<BusyMs>) {
 }
 
 test "after a longer hold-up she only goes one tick, and then keeps time again" {
-  var game = Game.new()
+  var game = Game.in_midday_march()
   game.session.advance(each(801ms, 1h))
   _ = game.screen()
   expect game.app.parade.ticks == 1
@@ -153,7 +96,7 @@ test "after a longer hold-up she only goes one tick, and then keeps time again" 
 }
 
 test "the time of a pause is never made up" {
-  var game = Game.new()
+  var game = Game.in_midday_march()
   game.wait(3)
   game.press(" ")
   game.session.advance(each(10ms, 200ms, 1h))
@@ -167,7 +110,7 @@ test "the time of a pause is never made up" {
 }
 
 test "a and d start a spin, and s stops it" {
-  var game = Game.new()
+  var game = Game.in_midday_march()
   start = game.app.parade.pose.facing
   game.press("d")
   game.wait(5)
@@ -180,7 +123,7 @@ test "a and d start a spin, and s stops it" {
 }
 
 test "z and x each open an arm, and close it again" {
-  var game = Game.new()
+  var game = Game.in_midday_march()
   expect game.street().count("◆") == 3
   game.press("z")
   expect game.street().count("◆") == 5 and game.app.parade.pose.is_left_open
@@ -191,14 +134,14 @@ test "z and x each open an arm, and close it again" {
 }
 
 test "every press counts, even among those that arrive at once" {
-  var game = Game.new()
+  var game = Game.in_midday_march()
   (times, is_open) = each((10, false), (11, true))
   game.press("z".repeat(times))
   expect game.app.parade.pose.is_left_open == is_open
 }
 
 test "beams are drawn in the sun, and not in a shadow" {
-  var game = Game.new()
+  var game = Game.in_midday_march()
   expect has_beam(game.screen())
   while game.app.parade.step() < 20 { game.wait(1) }
   expect not has_beam(game.screen()) and game.screen().count("◇") == 3
@@ -206,7 +149,7 @@ test "beams are drawn in the sun, and not in a shadow" {
 }
 
 test "the crowd's faces show a squint and a cheer, and the score follows" {
-  var game = Game.new()
+  var game = Game.in_midday_march()
   expect game.screen().contains("oo") and game.screen().contains("Applause 0 ")
   game.wait(70)
   expect game.screen().contains("><") and not game.screen().contains("^^")
@@ -217,7 +160,7 @@ test "the crowd's faces show a squint and a cheer, and the score follows" {
 }
 
 test "a dazzled drummer is shown and reported" {
-  var game = Game.new()
+  var game = Game.in_midday_march()
   expect game.screen().count(`\/`) + game.screen().count("||") == 5
   game.press("d")
   while game.app.parade.band.dazzled_count() == 0 { game.wait(1) }
@@ -227,94 +170,65 @@ test "a dazzled drummer is shown and reported" {
 
 // She takes two sidesteps under the evening sun, sets off, and holds her pose.
 fn Game.in_outside_lane(arrow: Str) -> Game {
-  var game = Game.at_title()
+  var game = Game.at_midday_title()
   game.press("t{arrow}{arrow}\r")
   game
 }
 
-// Marches until this long after Enter, without drawing each tick, and returns the status row.
-fn Game.status_at(edit self, time: Duration) -> Text {
-  while @app.stage is :marching and dances.time_of(@app.parade) < time { @app.tick() }
-  @screen().lines()[0]
-}
-
 test "the cape doesn't dazzle a drummer by brushing against him" {
   var game = Game.in_outside_lane(down)
-  expect game.status_at(63.1s).ends_with("Groove ♪♪♪♪♪♪·  ◆◆ 2 beams")
+  game.march_to(63.1s)
+  expect game.status().ends_with("Groove ♪♪♪♪♪♪·  ◆◆ 2 beams")
   expect game.app.parade.step() == 5 * 32 + 3 and game.street().count("◆") == 2
   expect not game.screen().contains("@@")
-  expect game.status_at(63.45s).ends_with("◆◆◆ 3 beams")
-  expect game.status_at(63.8s).contains("Groove ♪♪♪♪♪♪♪")
+  game.march_to(63.45s)
+  expect game.status().ends_with("◆◆◆ 3 beams")
+  game.march_to(63.8s)
+  expect game.status().contains("Groove ♪♪♪♪♪♪♪")
 }
 
 test "a panel that a drummer has covered can dazzle once it's clear" {
   var game = Game.in_outside_lane(up)
-  expect game.status_at(23.45s).ends_with("Groove ♪♪♪♪♪♪♪  ◆◆ 2 beams")
+  game.march_to(23.45s)
+  expect game.status().ends_with("Groove ♪♪♪♪♪♪♪  ◆◆ 2 beams")
   expect game.app.parade.step() == 2 * 32 + 3 and game.street().count("◆") == 2
   expect not game.screen().contains("@@")
-  expect game.status_at(24.15s).ends_with("Groove ♪······  1 drummer dazzled!")
+  game.march_to(24.15s)
+  expect game.status().ends_with("Groove ♪······  1 drummer dazzled!")
   expect game.app.parade.step() == 2 * 32 + 5 and game.screen().count("@@") == 1
 }
 
-// Sets off from the title, and presses the keys that come before `until`.
-fn Game.dance(edit self, dance: Str, until: Duration = 1h) {
-  @press("\r")
-  for press in dances.presses(dance, until) {
-    _ = @status_at(press.at)
-    @press(press.key.typed)
-  }
-}
-
-// The game as it opens.
-fn Game.in_morning(book: Path? = "records") -> Game {
-  var game = Game { app: App.new(:morning), session: ui.Session.new((80, 24)), book }
-  _ = game.screen()
-  game
-}
-
 test "a dance ends the same through the view as with no view" {
-  var game = Game.in_morning()
+  var game = Game.at_morning_title()
   game.dance(dances.every_key)
-  game.finish()
   expect game.app.parade == dances.danced(:morning, dances.every_key)
 }
 
 test "the ribbons are shown under the status row, and starting over gives them all back" {
-  var game = Game.in_morning()
+  var game = Game.at_morning_title()
   game.dance(dances.three_ribbons, until: 5s)
-  expect game.status_at(5s).contains("Station Row")
+  expect game.status().contains("Station Row")
   expect game.row(1) == "Ribbons 2/27 Here ★ cape ☆ left arm ★ right arm RIGHT ARM RIBBON WON!"
   game.press(" r\r")
   expect game.row(1) == "Ribbons 0/27 Here ☆ cape ☆ left arm ☆ right arm"
 }
 
 test "rehearsing wins no ribbons" {
-  var game = Game.in_morning()
+  var game = Game.at_morning_title()
   game.press("dzx")
   game.wait(180)
   expect game.app.parade.contest == App.new(:morning).parade.contest
 }
 
 test "the sun is marked where its light comes from, and the player is told to face it" {
-  var game = Game.new()
+  var game = Game.in_midday_march()
   expect place_of(game.frame(), "☼ sun").1 == 22
   game.app.parade.pose.facing = game.app.parade.sun.bearing
   expect game.screen().contains("Spin cape to the sun")
 }
 
-// Marches to the end without drawing each tick.
-fn Game.finish(edit self) {
-  while @app.stage is :marching { @app.tick() }
-}
-
-// Shows the map until it offers its keys.
-fn Game.wait_on_map(edit self) {
-  _ = @screen()
-  @wait(20)
-}
-
 test "the route ends with a map that has each block's own applause under its name" {
-  var game = Game.new()
+  var game = Game.in_midday_march()
   game.press("d")
   game.finish()
   lines = game.screen().lines().map(line => line.char_list())
@@ -332,17 +246,16 @@ test "the route ends with a map that has each block's own applause under its nam
 
 test "the keys of a perfect dance bring a map with every ribbon and the gold medal" {
   (sun, applause) = each((Sun.morning, 1250), (Sun.midday, 794), (Sun.evening, 896))
-  var game = Game.in_morning()
+  var game = Game.at_morning_title()
   game.press("t".repeat(Int(sun)))
   game.dance(dances.perfect(sun))
-  game.finish()
   map = game.screen()
   expect map.contains(" {applause} applause · ") and map.contains("right on time")
   expect map.contains("27 of 27 ribbons ·  gold medal") and map.count("★ ★ ★") == 9
 }
 
 test "a parade that dazzled nobody is on time" {
-  var game = Game.new()
+  var game = Game.in_midday_march()
   game.app.parade.pose.facing = game.app.parade.sun.bearing
   game.finish()
   expect game.screen().contains("0 applause · 0 of 360 cheered · right on time")
@@ -350,7 +263,7 @@ test "a parade that dazzled nobody is on time" {
 }
 
 test "every cell has its own background, so a light terminal can show the game" {
-  var game = Game.new()
+  var game = Game.in_midday_march()
   if each(false, true) { game.finish() }
   if each(false, true) { game.wait_on_map() }
   for row in game.frame().runs() {
@@ -360,7 +273,7 @@ test "every cell has its own background, so a light terminal can show the game" 
 }
 
 test "she can rehearse at the title, where the parade waits and nobody reacts" {
-  var game = Game.at_title()
+  var game = Game.at_midday_title()
   start = game.app.parade
   game.press("dzx")
   game.wait(40)
@@ -371,7 +284,7 @@ test "she can rehearse at the title, where the parade waits and nobody reacts" {
 }
 
 test "t changes the time of day, but only before the start" {
-  var game = Game.at_title()
+  var game = Game.at_midday_title()
   game.press("t")
   expect game.app.parade.sun == :evening
   game.press("tt")
@@ -381,7 +294,7 @@ test "t changes the time of day, but only before the start" {
 }
 
 test "the title explains the judges and the medals, with no line cut short" {
-  var game = Game.in_morning()
+  var game = Game.at_morning_title()
   screen = game.screen()
   expect screen.contains(
     "[oo]     While you're in a block, flash its judge with the cape and each arm"
@@ -391,7 +304,7 @@ test "the title explains the judges and the medals, with no line cut short" {
 }
 
 test "the title marks the sun that's chosen" {
-  var game = Game.at_title()
+  var game = Game.at_midday_title()
   for name in ["evening", "morning", "midday"] {
     game.press("t")
     expect marked_in(game.frame(), 10) == [" {name} "]
@@ -399,7 +312,7 @@ test "the title marks the sun that's chosen" {
 }
 
 test "a pause stops the march and the dance" {
-  var game = Game.new()
+  var game = Game.in_midday_march()
   game.press("d ")
   before = game.screen()
   game.press("az{up}")
@@ -411,7 +324,7 @@ test "a pause stops the march and the dance" {
 }
 
 test "a slip onto q or r doesn't end the march" {
-  var game = Game.new()
+  var game = Game.in_midday_march()
   game.wait(7)
   game.press("rq")
   expect game.app.stage == :paused and game.app.parade.step() == 1 and not game.session.has_quit()
@@ -420,7 +333,7 @@ test "a slip onto q or r doesn't end the march" {
 }
 
 test "marching again is a new visit, under the same sun" {
-  var game = Game.at_title()
+  var game = Game.at_midday_title()
   game.press("t\rd")
   game.finish()
   expect game.app.parade.crowd.applause() > 0
@@ -431,7 +344,7 @@ test "marching again is a new visit, under the same sun" {
 }
 
 test "a key that comes just after the finish doesn't throw the map away" {
-  var game = Game.new()
+  var game = Game.in_midday_march()
   game.press("d")
   game.finish()
   map = game.above_keys()
@@ -458,7 +371,7 @@ fn keys_that_dont_interrupt() -> List<Text> {
 
 test "no key does anything in the map's first second, then or later, after any parade" {
   set_time_limit(120s)
-  var game = Game.at_title()
+  var game = Game.at_midday_title()
   for _ in 0..2 {
     game.press("\rd")
     game.finish()
@@ -484,14 +397,14 @@ test "no key does anything in the map's first second, then or later, after any p
 }
 
 test "r starts over from a pause" {
-  var game = Game.new()
+  var game = Game.in_midday_march()
   game.wait(7)
   game.press(" r")
   expect game.app.stage == :rehearsing and game.app.parade.progress == 0
 }
 
 test "r does nothing at the title or on the map" {
-  var game = Game.at_title()
+  var game = Game.at_midday_title()
   game.press("zr")
   expect game.app.parade.pose.is_left_open
   game.press("\r")
@@ -503,13 +416,13 @@ test "r does nothing at the title or on the map" {
 
 test "the title, the street and the pause can be drawn at any size" (columns: u8, rows: u8) {
   set_time_limit(120s)
-  var game = Game.at_title((Int(columns), Int(rows)))
+  var game = Game.at_midday_title((Int(columns), Int(rows)))
   game.press("zx\r")
   game.press(" ")
 }
 
 test "the map can be drawn at any size" {
-  var game = Game.new()
+  var game = Game.in_midday_march()
   game.finish()
   if each(false, true) { game.wait_on_map() }
   for columns in [0, 1, 17, 40, 79, 81, 255] {
@@ -520,8 +433,6 @@ test "the map can be drawn at any size" {
   }
 }
 
-fn Game.row(edit self, row: Int) -> Text { squeezed(@screen().lines()[row]) }
-
 fn Game.records_at_title(edit self) -> Text {
   expect @app.stage == :rehearsing
   @row(11)
@@ -530,7 +441,6 @@ fn Game.records_at_title(edit self) -> Text {
 // Dances a whole parade, and goes back to the title. Returns what the map said about the records.
 fn Game.records_after(edit self, dance: Str) -> Text {
   @dance(dance)
-  @finish()
   line = @row(3)
   @wait_on_map()
   expect @row(3) == line
@@ -539,20 +449,19 @@ fn Game.records_after(edit self, dance: Str) -> Text {
 }
 
 test "a parade that scores nothing gets no medal, and announces no record" {
-  var game = Game.in_morning()
+  var game = Game.at_morning_title()
   game.dance("")
-  game.finish()
   expect game.row(1).starts_with("0 applause")
   expect game.row(2).starts_with("0 of 27 ribbons · 12 short of bronze")
   expect game.row(3) == "No morning records yet: 0 applause · 0 ribbons"
 }
 
 test "each record is marked when it's broken, and only by a parade that's finished" {
-  var game = Game.in_morning()
+  var game = Game.at_morning_title()
   expect game.records_after(dances.three_ribbons)
     == "The morning records: 247 applause NEW RECORD · 3 ribbons NEW RECORD"
 
-  game = Game.in_morning()
+  game = Game.at_morning_title()
   for line in [
     "The morning records: 247 applause · 3 ribbons",
     "No midday records yet: 0 applause · 0 ribbons",
@@ -566,29 +475,28 @@ test "each record is marked when it's broken, and only by a parade that's finish
   expect game.records_after(dances.whirl)
     == "The morning records: 661 applause NEW RECORD · 3 ribbons"
 
-  game.dance(dances.perfect(:morning))
-  _ = game.status_at(95s)
+  game.dance(dances.perfect(:morning), until: 95s)
   game.press(" r")
   expect game.records_at_title() == "The morning records: 661 applause · 3 ribbons"
 }
 
 test "a record for ribbons is marked by itself, and the title has the medal that it earned" {
   _ = records.enter("records", :morning, book.Score { applause: 2000, ribbons: 18 })
-  var game = Game.in_morning()
+  var game = Game.at_morning_title()
   expect game.records_at_title() == "The morning records: 2000 applause · 18 ribbons silver medal"
   expect game.records_after(dances.perfect(:morning))
     == "The morning records: 2000 applause · 27 ribbons NEW RECORD"
 }
 
 test "a parade is measured against the book as another game has left it" {
-  var first = Game.in_morning(), second = Game.in_morning()
+  var first = Game.at_morning_title(), second = Game.at_morning_title()
   _ = first.records_after(dances.perfect(:morning))
   expect second.records_after(dances.three_ribbons)
     == "The morning records: 1250 applause · 27 ribbons"
   second.press("tt")
   _ = second.records_after(dances.perfect(:evening))
 
-  var third = Game.in_morning()
+  var third = Game.at_morning_title()
   expect third.records_at_title() == "The morning records: 1250 applause · 27 ribbons gold medal"
   third.press("tt")
   expect third.records_at_title() == "The evening records: 896 applause · 27 ribbons gold medal"
@@ -610,10 +518,9 @@ test "the game says why records can't be kept, and announces none" {
     (2, no_folder, "Records weren't saved. {blank}"),
   )
 
-  var game = Game.in_morning(files[index])
+  var game = Game.at_morning_title(files[index])
   expect game.records_at_title() == at_title
   game.dance(dances.three_ribbons)
-  game.finish()
   expect game.row(1).starts_with("247 applause")
   expect game.row(2).starts_with("3 of 27 ribbons · 9 short of bronze")
   expect game.row(3) == on_map and not game.screen().contains("NEW")
@@ -621,11 +528,11 @@ test "the game says why records can't be kept, and announces none" {
 }
 
 test "the game makes no folder for the book, but uses one that's made during the march" {
-  var game = Game.in_morning("nowhere/book")
+  var game = Game.at_morning_title("nowhere/book")
   expect game.records_after(dances.three_ribbons).starts_with("Records weren't saved")
   expect game.records_at_title() == no_folder and not io.exists("nowhere")
 
-  game.dance(dances.three_ribbons)
+  game.dance(dances.three_ribbons, until: 9s)
   io.make_folders("nowhere")
   game.finish()
   expect game.row(3) == "The morning records: 247 applause NEW RECORD · 3 ribbons NEW RECORD"
@@ -636,7 +543,7 @@ test "the game makes no folder for the book, but uses one that's made during the
 
 test "a book that was emptied with echo has no records yet, and gets new ones" {
   Fs.files["records"] = copy each("\n", " \t\r\n").bytes
-  var game = Game.in_morning()
+  var game = Game.at_morning_title()
   expect game.records_at_title() == "No morning records yet: 0 applause · 0 ribbons"
   expect game.records_after(dances.three_ribbons)
     == "The morning records: 247 applause NEW RECORD · 3 ribbons NEW RECORD"
@@ -644,8 +551,8 @@ test "a book that was emptied with echo has no records yet, and gets new ones" {
 }
 
 test "a file that takes the book's place during the march is left alone" {
-  var game = Game.in_morning()
-  game.dance(dances.three_ribbons)
+  var game = Game.at_morning_title()
+  game.dance(dances.three_ribbons, until: 9s)
   Fs.files["records"] = copy "eggs".bytes
   game.finish()
   expect game.row(3).starts_with("Records can't be kept") and Fs.files["records"] == "eggs".bytes
@@ -657,9 +564,8 @@ fn pause_row(times: Int) -> Text {
 
 // Dances in the morning until this time, and pauses.
 fn Game.paused_at(time: Duration, dance: Str) -> Game {
-  var game = Game.in_morning()
+  var game = Game.at_morning_title()
   game.dance(dance, until: time)
-  _ = game.status_at(time)
   game.press(" ")
   game
 }
@@ -700,17 +606,15 @@ test "a pause uses up none of the two seconds after a back-up" {
 }
 
 test "a parade that backed up is late, and sets records like any other" {
-  var game = Game.in_morning()
+  var game = Game.at_morning_title()
   game.dance(dances.second_go)
-  game.finish()
   expect game.row(1).starts_with("266 applause") and game.row(1).ends_with("· 5.6s late")
   expect game.row(3) == "The morning records: 266 applause NEW RECORD · 3 ribbons NEW RECORD"
 }
 
 test "it earns a medal like any other, too" {
-  var game = Game.in_morning()
+  var game = Game.at_morning_title()
   game.dance("{dances.perfect(:morning)}, b 100")
-  game.finish()
   expect game.row(1).ends_with("· 5.6s late")
   expect game.row(2).starts_with("27 of 27 ribbons · gold medal")
 }
@@ -761,10 +665,10 @@ fn Game.ignores(edit self, keys: Str) -> Bool {
 }
 
 test "b does nothing at the title, during the march or on the map" {
-  var game = Game.in_morning()
+  var game = Game.at_morning_title()
   expect game.ignores("bB")
   game.press("\r")
-  _ = game.status_at(9s)
+  game.march_to(9s)
   expect game.ignores("bB")
   game.finish()
   expect game.ignores("bB")
