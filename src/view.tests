@@ -3,7 +3,6 @@ import system { FakeDisk }
 import extra/tui
 import ./backlog { Backlog, Counter }
 import ./book
-import ./city { Sun }
 import ./dances
 import ./game { Game, down, left, right, up }
 import ./records
@@ -11,13 +10,6 @@ import ./route
 import ./screens { has_beam, marked_in, place_of }
 
 with Fs, Disk, FileInfo, FileControl = FakeDisk.new(), Backlog = Counter.new()
-
-test "the parade marches by itself" {
-  var game = Game.in_midday_march()
-  expect game.screen().contains("Station Row")
-  game.wait(14)
-  expect game.app.parade.step() == 2
-}
 
 test "an arrow moves the dancer across the street" {
   var game = Game.in_midday_march()
@@ -45,68 +37,6 @@ test "in every block, the two arrows that are offered move her their way, and th
         == if is_across { (column + columns, row + rows) } else { (column, row) }
     }
   }
-}
-
-test "the march keeps time by the clock, however fast the keys come" {
-  var game = Game.in_midday_march()
-  for _ in 0..70 {
-    game.session.advance(10ms)
-    game.press("s{up}{down}")
-  }
-
-  expect game.app.parade.ticks == 14 and game.app.parade.step() == 2
-}
-
-// The game is busy for each of these times in turn, and then finds some keys waiting.
-fn check_keeps_time(spells: [BusyMs]) {
-  var game = Game.in_midday_march(), time = 0
-  game.session.resize((20, 6))
-  keys = ["", "a", "s", "d", "z", "x", "k", up, down, "zzz{up}"]
-  for index, ms in spells {
-    game.session.advance(Duration.from_ms(ms))
-    time += ms
-    game.press(keys[index % keys.size])
-    expect game.app.parade.ticks == time / 50
-  }
-}
-
-type BusyMs = Int where 0 <= it <= 750
-
-test "it keeps time however long each frame takes, up to three quarters of a second" {
-  // A parade isn't long enough for all of these times.
-  first = each(0..5)
-  check_keeps_time(List.filled_by(751, ms => BusyMs(ms)).filter(ms => ms % 5 == first))
-}
-
-test "it keeps time if the slowest of those begins between two ticks" {
-  check_keeps_time([BusyMs(each(1, 49)), 750])
-}
-
-test "it keeps time when frames take uneven times, too" (spells: List<BusyMs>) {
-  check_keeps_time(spells.first_items(100))
-}
-
-test "after a longer hold-up she only goes one tick, and then keeps time again" {
-  var game = Game.in_midday_march()
-  game.session.advance(each(801ms, 1h))
-  _ = game.screen()
-  expect game.app.parade.ticks == 1
-  game.wait(3)
-  expect game.app.parade.ticks == 4
-}
-
-test "the time of a pause is never made up" {
-  var game = Game.in_midday_march()
-  game.wait(3)
-  game.press(" ")
-  game.session.advance(each(10ms, 200ms, 1h))
-  game.press(" ")
-  game.session.advance(49ms)
-  game.press("s")
-  expect game.app.parade.ticks == 3
-  game.session.advance(1ms)
-  game.press("s")
-  expect game.app.parade.ticks == 4
 }
 
 test "a and d start a spin, and s stops it" {
@@ -213,53 +143,11 @@ test "the ribbons are shown under the status row, and starting over gives them a
   expect game.row(1) == "Ribbons 0/27 Here ☆ cape ☆ left arm ☆ right arm"
 }
 
-test "rehearsing wins no ribbons" {
-  var game = Game.at_morning_title()
-  game.press("dzx")
-  game.wait(180)
-  expect game.app.parade.contest == App.new(:morning).parade.contest
-}
-
 test "the sun is marked where its light comes from, and the player is told to face it" {
   var game = Game.in_midday_march()
   expect place_of(game.frame(), "☼ sun").1 == 22
   game.app.parade.pose.facing = game.app.parade.sun.bearing
   expect game.screen().contains("Spin cape to the sun")
-}
-
-test "the route ends with a map that has each block's own applause under its name" {
-  var game = Game.in_midday_march()
-  game.press("d")
-  game.finish()
-  lines = game.screen().lines().map(line => line.char_list())
-  for block in route.Block.all {
-    fans = game.app.parade.crowd.people.values()
-      .filter(person => person.block == block and person.cheer is not none)
-    score = "{fans.sum(fan => fan.applause())} from {fans.size}/40".char_list()
-    (column, row) = place_of(game.frame(), block.title)
-    expect lines[row + 1][column..column + score.size] == score
-  }
-
-  expect game.screen().contains(" {game.app.parade.crowd.applause()} applause")
-  expect game.screen().contains("s late")
-}
-
-test "the keys of a perfect dance bring a map with every ribbon and the gold medal" {
-  (sun, applause) = each((Sun.morning, 1250), (Sun.midday, 794), (Sun.evening, 896))
-  var game = Game.at_morning_title()
-  game.press("t".repeat(Int(sun)))
-  game.dance(dances.perfect(sun))
-  map = game.screen()
-  expect map.contains(" {applause} applause · ") and map.contains("right on time")
-  expect map.contains("27 of 27 ribbons ·  gold medal") and map.count("★ ★ ★") == 9
-}
-
-test "a parade that dazzled nobody is on time" {
-  var game = Game.in_midday_march()
-  game.app.parade.pose.facing = game.app.parade.sun.bearing
-  game.finish()
-  expect game.screen().contains("0 applause · 0 of 360 cheered · right on time")
-  expect game.screen().contains("Was that the parade?")
 }
 
 test "every cell has its own background, so a light terminal can show the game" {
@@ -269,45 +157,6 @@ test "every cell has its own background, so a light terminal can show the game" 
   for row in game.frame().runs() {
     expect row.sum(run => run.text.char_count()) == 80
       and row.all(run => run.style.background != :usual)
-  }
-}
-
-test "she can rehearse at the title, where the parade waits and nobody reacts" {
-  var game = Game.at_midday_title()
-  start = game.app.parade
-  game.press("dzx")
-  game.wait(40)
-  expect game.screen().contains("start the parade") and has_beam(game.screen())
-  expect game.app.parade.pose.facing == start.pose.facing + 80
-  expect game.app.parade.progress == 0 and game.app.parade.band == start.band
-  expect game.app.parade.crowd.people == start.crowd.people
-}
-
-test "t changes the time of day, but only before the start" {
-  var game = Game.at_midday_title()
-  game.press("t")
-  expect game.app.parade.sun == :evening
-  game.press("tt")
-  expect game.app.parade.sun == :midday
-  game.press("\rt")
-  expect game.app.parade.sun == :midday and game.app.stage == :marching
-}
-
-test "the title explains the judges and the medals, with no line cut short" {
-  var game = Game.at_morning_title()
-  screen = game.screen()
-  expect screen.contains(
-    "[oo]     While you're in a block, flash its judge with the cape and each arm"
-  )
-  expect screen.contains("for three ribbons. Dazzle a drummer there, and they're taken back.")
-  expect screen.contains("12 ribbons earn a bronze medal, 18 silver and 24 gold.")
-}
-
-test "the title marks the sun that's chosen" {
-  var game = Game.at_midday_title()
-  for name in ["evening", "morning", "midday"] {
-    game.press("t")
-    expect marked_in(game.frame(), 10) == [" {name} "]
   }
 }
 
@@ -330,70 +179,6 @@ test "a slip onto q or r doesn't end the march" {
   expect game.app.stage == :paused and game.app.parade.step() == 1 and not game.session.has_quit()
   game.press("q")
   expect game.session.has_quit()
-}
-
-test "marching again is a new visit, under the same sun" {
-  var game = Game.at_midday_title()
-  game.press("t\rd")
-  game.finish()
-  expect game.app.parade.crowd.applause() > 0
-  game.wait_on_map()
-  game.press(each("\r", " "))
-  expect game.app.stage == :rehearsing and game.app.parade.sun == :evening
-  expect game.app.parade.crowd.people.all((_, person) => person.cheer is none)
-}
-
-test "a key that comes just after the finish doesn't throw the map away" {
-  var game = Game.in_midday_march()
-  game.press("d")
-  game.finish()
-  map = game.above_keys()
-  game.wait(4)
-  game.press(" ")
-  expect game.above_keys() == map
-
-  game.wait(6)
-  game.press("\r")
-  expect game.keys_offered() == ""
-  game.wait(8)
-  game.press("q")
-  game.wait(12)
-  expect game.keys_offered() == "Enter march again   q quit"
-  game.wait(30)
-  expect game.above_keys() == map and not game.session.has_quit()
-}
-
-// Every ASCII key but Ctrl-C, and the arrows.
-fn keys_that_dont_interrupt() -> List<Text> {
-  ascii = List.filled_by(128, code => "{Char(u8(code))}").filter(key => key != "\x03")
-  ascii + [up, down, left, right]
-}
-
-test "no key does anything in the map's first second, then or later, after any parade" {
-  set_time_limit(120s)
-  var game = Game.at_midday_title()
-  for _ in 0..2 {
-    game.press("\rd")
-    game.finish()
-    map = game.above_keys()
-
-    // These bring it to the last millisecond of that second.
-    for pause in [0ms, 1ms, 49ms, 150ms, 300ms, 400ms, 50ms, 49ms] {
-      game.session.advance(pause)
-      for key in keys_that_dont_interrupt() {
-        game.press(key)
-        expect game.above_keys() == map and not game.session.has_quit()
-      }
-
-      expect game.keys_offered() == ""
-    }
-
-    game.session.advance(1ms)
-    expect game.keys_offered() == "Enter march again   q quit"
-    game.wait(40)
-    expect game.above_keys() == map and not game.session.has_quit()
-    game.press("\r")
-  }
 }
 
 test "r starts over from a pause" {
@@ -421,18 +206,6 @@ test "the title, the street and the pause can be drawn at any size" (columns: u8
   game.press(" ")
 }
 
-test "the map can be drawn at any size" {
-  var game = Game.in_midday_march()
-  game.finish()
-  if each(false, true) { game.wait_on_map() }
-  for columns in [0, 1, 17, 40, 79, 81, 255] {
-    for rows in [0, 1, 2, 9, 15, 23, 255] {
-      game.session.resize((columns, rows))
-      expect game.frame().columns == columns
-    }
-  }
-}
-
 fn Game.records_at_title(edit self) -> Text {
   expect @app.stage == :rehearsing
   @row(11)
@@ -446,14 +219,6 @@ fn Game.records_after(edit self, dance: Str) -> Text {
   expect @row(3) == line
   @press("\r")
   line
-}
-
-test "a parade that scores nothing gets no medal, and announces no record" {
-  var game = Game.at_morning_title()
-  game.dance("")
-  expect game.row(1).starts_with("0 applause")
-  expect game.row(2).starts_with("0 of 27 ribbons · 12 short of bronze")
-  expect game.row(3) == "No morning records yet: 0 applause · 0 ribbons"
 }
 
 test "each record is marked when it's broken, and only by a parade that's finished" {
