@@ -101,6 +101,25 @@ test "each new parade has three, after the map or after r" {
   expect game.keys_offered() == pause_row(3)
 }
 
+test "each settled block that she backs into shows its own ribbons" {
+  var game = Game.paused_at(25s, dances.three_ribbons)
+  game.press("b")
+  expect game.row(0).contains("Market Ave")
+  expect game.row(1) == "Ribbons 3/27 Settled ☆ cape ☆ left arm ☆ right arm"
+  game.press("bb")
+  expect game.app.parade.step() == 23 and game.keys_offered() == pause_row(0)
+  expect game.row(0).contains("Station Row")
+  expect game.row(1) == "Ribbons 3/27 Settled ★ cape ★ left arm ★ right arm"
+}
+
+test "a flash that passes just after a back-up can win two ribbons at once" {
+  var game = Game.at_morning_title()
+  game.dance("x 0, Down 1, d 3.4, b 3.85", until: 3.9s)
+  expect game.row(1).starts_with("Ribbons 0/27")
+  game.wait(1)
+  expect game.row(1) == "Ribbons 2/27 Here ★ cape ☆ left arm ★ right arm 2 RIBBONS WON!"
+}
+
 test "a pause uses up none of the two seconds after a back-up" {
   var game = Game.paused_at(30s, "{dances.opening}, b 29.3, a 29.6")
   game.wait(100)

@@ -169,6 +169,13 @@ test "light that's still on the band after those two seconds takes them" {
   expect (parade.crowd.applause(), parade.contest.total()) == (590, 6)
 }
 
+test "her ribbons are safe for two seconds after a back-up, which a second one starts afresh" {
+  (back_ups, last_safe) = each(("b 9", 11s), ("b 9, b 10", 12s))
+  dance = "{dances.three_lost}, {back_ups}"
+  expect danced(:morning, dance, last_safe).contest.total() == 3
+  expect danced(:morning, dance, last_safe + 50ms).contest.total() == 0
+}
+
 test "a b that does nothing gives her no such time" {
   dance = "b 1, b 2, b 3, d 6, x 6.5, a 7, z 8.5, b 13"
   expect danced(:morning, dance, 13.75s).contest.total() == 3

@@ -58,6 +58,16 @@ test "a record for ribbons is marked by itself, and the title has the medal that
     == "The morning records: 2000 applause · 27 ribbons NEW RECORD"
 }
 
+test "twelve ribbons earn a bronze medal, on the map and at the next title" {
+  var game = Game.at_morning_title()
+  game.dance("{dances.opening}, a 36.5, x 38, Up 38.5, s 39, d 40, s 44")
+  expect game.row(1) == "643 applause · 122 of 360 cheered · right on time"
+  expect game.row(2).starts_with("12 of 27 ribbons · bronze medal")
+  game.wait_on_map()
+  game.press("\r")
+  expect game.records_at_title() == "The morning records: 643 applause · 12 ribbons bronze medal"
+}
+
 test "a parade is measured against the book as another game has left it" {
   var first = Game.at_morning_title(), second = Game.at_morning_title()
   _ = first.records_after(dances.perfect(:morning))

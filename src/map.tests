@@ -42,6 +42,31 @@ test "the keys of a perfect dance bring a map with every ribbon and the gold med
   expect map.contains("27 of 27 ribbons ·  gold medal") and map.count("★ ★ ★") == 9
 }
 
+test "Right and Left in Chapel St each bring their own score" {
+  (key, score) = each(
+    ("Right", "591 applause · 106 of 360 cheered"),
+    ("Left", "581 applause · 107 of 360 cheered"),
+  )
+  var game = Game.at_morning_title()
+  game.dance("{dances.opening}, {key} 23")
+  expect game.row(1).starts_with(score) and game.row(2).starts_with("9 of 27 ribbons")
+}
+
+test "a beam on a drummer on the very last tick takes the last block's ribbons off the map" {
+  (time, held, stars) = each(("100.7", 24, "☆ ☆ ☆"), ("100.75", 27, "★ ★ ★"))
+  var game = Game.at_morning_title()
+  dance = "{dances.perfect(:morning)}, a {time}"
+  expect dances.danced(:morning, dance, 100.75s).contest.total() == 27
+
+  game.dance(dance)
+  expect dances.time_of(game.app.parade) == 100.8s
+  expect (game.app.parade.band.dazzled_count() > 0) == (held == 24)
+  expect game.row(1).starts_with("1250 applause") and game.row(1).ends_with("right on time")
+  expect game.row(2).starts_with("{held} of 27 ribbons · gold medal")
+  (column, row) = place_of(game.frame(), "Pier Gardens")
+  expect game.screen().lines()[row + 2].char_list()[column..column + 5] == stars.char_list()
+}
+
 test "a parade that dazzled nobody is on time" {
   var game = Game.in_midday_march()
   game.app.parade.pose.facing = game.app.parade.sun.bearing

@@ -1,6 +1,6 @@
 // A player sits at a simulated terminal, types into the real main, and reads what it shows.
 import extra/tui
-import server/scenarios { HostProcess, read_file, set_disk_fault, start_command, wait }
+import server/scenarios { HostProcess, read_file, run_command, set_disk_fault, start_command, wait }
 import ./dances
 import ./finale
 import ./main
@@ -249,5 +249,20 @@ test "a game waits for another's save, but not for ever" with scenarios {
     expect first.screen().contains("NEW RECORD") and not second.screen().contains("NEW RECORD")
     expect second.screen().contains("Records weren't saved") == not gets_turn
     expect second.screen().contains("march again")
+  })
+}
+
+test "--help names --records, even with no terminal" with scenarios {
+  scenarios.run(main.main, autostart: false, () => {
+    help = run_command("--help")
+    expect help.exit_code == 0 and help.stdout.contains("--records FILE")
+  })
+}
+
+test "a wrong argument exits with 2, and points to --help" with scenarios {
+  arguments = each("--colour", "--records", "extra")
+  scenarios.run(main.main, autostart: false, () => {
+    refusal = run_command(arguments)
+    expect refusal.exit_code == 2 and refusal.stderr.ends_with("(see --help)\n")
   })
 }

@@ -2,10 +2,19 @@
 import system { FakeDisk }
 import ./app { App }
 import ./backlog { Backlog, Counter }
-import ./game { Game }
+import ./costume { Pose }
+import ./game { Game, up }
 import ./screens { has_beam, marked_in }
 
 with Fs, Disk, FileInfo, FileControl = FakeDisk.new(), Backlog = Counter.new()
+
+// With Caps Lock on, she spins, opens both arms and steps north, and half a second passes.
+fn Game.after_rehearsal() -> Game {
+  var game = Game.at_morning_title()
+  game.press("DZX{up}")
+  game.wait(10)
+  game
+}
 
 test "the title explains the judges and the medals, with no line cut short" {
   var game = Game.at_morning_title()
@@ -51,4 +60,30 @@ test "rehearsing wins no ribbons" {
   game.press("dzx")
   game.wait(180)
   expect game.app.parade.contest == App.new(:morning).parade.contest
+}
+
+test "she sets off in just the pose and the lane that she rehearsed" {
+  start = App.new(:morning).parade
+  pose = Pose {
+    facing: start.pose.facing + 20,
+    spin: :clockwise,
+    is_left_open: true,
+    is_right_open: true,
+  }
+
+  var game = Game.after_rehearsal()
+  place = game.app.parade.dancer_tile()
+  expect game.app.parade.pose == pose and place.y == start.dancer_tile().y - 1
+  game.press("\r")
+  expect game.app.stage == :marching
+  expect game.app.parade.pose == pose and game.app.parade.dancer_tile() == place
+}
+
+test "T drops a rehearsal for the next sun's opening pose, and Q quits" {
+  var game = Game.after_rehearsal()
+  game.press("T")
+  expect game.app.parade.sun == :midday and game.app.parade.lane == 0
+  expect game.app.parade.pose == Pose { facing: App.new(:midday).parade.pose.facing, spin: :still }
+  game.press("Q")
+  expect game.session.has_quit()
 }

@@ -5,7 +5,7 @@ import ./backlog { Backlog, Counter }
 import ./dances
 import ./game { Game, down, left, right, up }
 import ./route
-import ./screens { has_beam, marked_in, place_of }
+import ./screens { has_beam, place_of }
 
 with Fs, Disk, FileInfo, FileControl = FakeDisk.new(), Backlog = Counter.new()
 
