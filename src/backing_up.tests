@@ -70,7 +70,7 @@ test "at the very start, b does nothing and uses none up" {
   expect game.screen() == at_start and game.keys_offered() == pause_row(2)
 }
 
-test "all three can be used in one pause, and she keeps her lane and her pose" {
+test "all three back-ups can be used in one pause, and she keeps her lane and her pose" {
   var game = Game.paused_at(39s, dances.perfect(:morning))
   before = game.app.parade
   expect before.lane != 0 and game.row(0).contains("Bakers Lane")
@@ -83,7 +83,7 @@ test "all three can be used in one pause, and she keeps her lane and her pose" {
   expect game.row(0).contains("Market Ave")
 }
 
-test "each new parade has three, after the map or after r" {
+test "each new parade has three back-ups, after the map or after r" {
   var game = Game.paused_at(37s, "{dances.three_ribbons}, b 20, b 26, b 31")
   game.press("b")
   expect game.app.parade.step() == 57 and game.keys_offered() == pause_row(0)
@@ -139,7 +139,7 @@ test "a parade that backed up is late, and sets records like any other" {
   expect game.row(3) == "The morning records: 266 applause NEW RECORD · 3 ribbons NEW RECORD"
 }
 
-test "it earns a medal like any other, too" {
+test "a parade that backed up earns a medal like any other" {
   var game = Game.at_morning_title()
   game.dance("{dances.perfect(:morning)}, b 100")
   expect game.row(1).ends_with("· 5.6s late")

@@ -66,7 +66,7 @@ test "a block's ribbons are safe once she has left it" {
 }
 
 test "a ribbon that was taken back can be won again, once the band can see" {
-  dance = "d 0, a 3, s 6.5, d 9.5"
+  dance = dances.won_again
   expect station_history(dance)[..3] == [(0.2s, [:cape]), (1.25s, []), (11.1s, [:cape])]
   for passed in [5.7s, 6.05s, 6.45s] {
     expect judge(danced(:morning, dance, passed - 50ms), :station).eyes is :flashed(_)
@@ -159,7 +159,7 @@ test "backing up into a beam on the band costs no ribbons, and is otherwise like
   expect (parade.crowd.applause(), parade.contest.total(), parade.delay()) == (588, 9, 9.7s)
 }
 
-test "light that's still on the band after those two seconds takes them" {
+test "light that's still on the band two seconds after a back-up takes her ribbons" {
   dance = "{dances.opening}, b 29.3, a 29.6, s 30.5"
   lit = times_when(dance, 35s, has_light_on_band)
   expect (lit.first(), lit.last()) == (29.35s, 33.9s)
@@ -176,7 +176,7 @@ test "her ribbons are safe for two seconds after a back-up, which a second one s
   expect danced(:morning, dance, last_safe + 50ms).contest.total() == 0
 }
 
-test "a b that does nothing gives her no such time" {
+test "a b that does nothing doesn't keep her ribbons safe for two seconds" {
   dance = "b 1, b 2, b 3, d 6, x 6.5, a 7, z 8.5, b 13"
   expect danced(:morning, dance, 13.75s).contest.total() == 3
   expect danced(:morning, dance, 13.8s).contest.total() == 0

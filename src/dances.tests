@@ -12,6 +12,9 @@ pub const three_ribbons = "d 3, x 3.5, a 4, z 5.5, s 8.5"
 // The same without its last key, so that she goes on to dazzle a drummer and lose them.
 pub const three_lost = "d 3, x 3.5, a 4, z 5.5"
 
+// In the morning it wins the cape's ribbon in Station Row, loses it, and wins it again.
+pub const won_again = "d 0, a 3, s 6.5, d 9.5"
+
 // In the morning it misses the left arm's ribbon in Station Row, and backs up to win it.
 pub const second_go = "d 3, x 3.5, a 4, s 5, b 9, z 9, a 9, s 12.5"
 

@@ -83,14 +83,13 @@ test "the row of ribbons has her total, and this block's in their colors, on eve
 }
 
 test "winning a ribbon or losing one lights up the row for two seconds" {
-  again = "d 0, a 3, s 6.5, d 9.5"
   (dance, time, headline, color) = each(
     (dances.three_ribbons, 3.45s, "CAPE RIBBON WON!", palette.sequins(:cape)),
     (dances.three_ribbons, 4s, "RIGHT ARM RIBBON WON!", palette.sequins(:right_arm)),
     (dances.three_ribbons, 7.7s, "LEFT ARM RIBBON WON!", palette.sequins(:left_arm)),
     (dances.three_lost, 10.8s, "3 RIBBONS TAKEN BACK!", palette.alarm),
-    (again, 1.25s, "1 RIBBON TAKEN BACK!", palette.alarm),
-    (again, 3.2s, "1 RIBBON TAKEN BACK!", palette.alarm),
+    (dances.won_again, 1.25s, "1 RIBBON TAKEN BACK!", palette.alarm),
+    (dances.won_again, 3.2s, "1 RIBBON TAKEN BACK!", palette.alarm),
   )
   frame = ribbon_row(danced(:morning, dance, time))
   expect frame.text().trim_end().ends_with(headline) and columns_in(frame, color) == 40
@@ -100,19 +99,19 @@ test "ribbons that are won together are announced together" {
   expect announcement(:won(contest.Parts { cape: true, left_arm: true })).0 == "2 RIBBONS WON!"
 }
 
-test "nothing is announced for longer, or for a flash or a dazzle that changes nothing" {
+test "nothing is announced for over two seconds, or for a flash or a dazzle that changes nothing" {
   (dance, time) = each(
     (dances.three_ribbons, 3.4s),
     (dances.three_ribbons, 7.75s),
     ("{dances.three_ribbons}, a 9", 11.3s),
-    ("d 0, a 3, s 6.5, d 9.5", 3.25s),
-    ("d 0, a 3, s 6.5, d 9.5", 6.5s),
+    (dances.won_again, 3.25s),
+    (dances.won_again, 6.5s),
   )
   frame = ribbon_row(danced(:morning, dance, time))
   expect frame.text().trim_end().ends_with("right arm") and columns_in(frame, palette.night) == 80
 }
 
-test "the row says so while she's back in a block whose ribbons are settled" {
+test "the row of ribbons says Settled while she's back in a block that she had left" {
   // The announcement is of Market Ave's last ribbon, which she won just before backing out.
   (time, words) = each(
     (16.55s, "Settled ★ cape ★ left arm ★ right arm RIGHT ARM RIBBON WON!"),

@@ -37,21 +37,21 @@ test "the march keeps time by the clock, however fast the keys come" {
   expect game.app.parade.ticks == 14 and game.app.parade.step() == 2
 }
 
-test "it keeps time however long each frame takes, up to three quarters of a second" {
+test "the march keeps time however long each frame takes, up to three quarters of a second" {
   // A parade isn't long enough for all of these times.
   first = each(0..5)
   check_keeps_time(List.filled_by(751, ms => BusyMs(ms)).filter(ms => ms % 5 == first))
 }
 
-test "it keeps time if the slowest of those begins between two ticks" {
+test "the march keeps time if a frame of three quarters of a second begins between two ticks" {
   check_keeps_time([BusyMs(each(1, 49)), 750])
 }
 
-test "it keeps time when frames take uneven times, too" (spells: List<BusyMs>) {
+test "the march keeps time when frames take uneven times" (spells: List<BusyMs>) {
   check_keeps_time(spells.first_items(100))
 }
 
-test "after a longer hold-up she only goes one tick, and then keeps time again" {
+test "after a tick that's over 0.75 s late she only goes that one, and then keeps time again" {
   var game = Game.in_midday_march()
   game.session.advance(each(801ms, 1h))
   _ = game.screen()

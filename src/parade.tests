@@ -335,7 +335,7 @@ test "a dazzle carries on from where it was when she backs up" {
   }
 }
 
-test "so do a flash and a squint" {
+test "a flash and a squint carry on from where they were when she backs up" {
   // Station Row's judge is flashed at 3.15 s, and the light has become a glare by 3.4 s.
   judge = contest.judge_of(:station)
   flashed = danced(:morning, "b 3.2", 3.25s)

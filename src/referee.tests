@@ -205,7 +205,7 @@ test "a busy routine gets just the light, the cheers and the pace that the refer
   expect parade.crowd.applause() > 200 and parade.delay() > 0s
 }
 
-test "so does rocking the cape with both arms open, which wins some of the ribbons" {
+test "the referee agrees when she rocks with both arms open, which wins some of the ribbons" {
   rest = each(u8(9), u8(19), u8(29))
   rocking = [Beat { key: :a, rest }, Beat { key: :d, rest }]
   arms = [Beat { key: :z, rest: 0 }, Beat { key: :x, rest: 0 }]
@@ -213,7 +213,7 @@ test "so does rocking the cape with both arms open, which wins some of the ribbo
   expect 0 < parade.contest.total() < 27
 }
 
-test "so does rocking it and backing up, round a corner or by more than a block" {
+test "the referee agrees when she rocks the cape and backs up, round a corner or by more than a block" {
   rocking = [Beat { key: :a, rest: 19 }, Beat { key: :d, rest: 19 }]
   arms = [Beat { key: :z, rest: 0 }, Beat { key: :x, rest: 0 }]
   before = List.filled(each(7, 13), rocking).flat_map(beats => beats)
@@ -223,7 +223,7 @@ test "so does rocking it and backing up, round a corner or by more than a block"
   expect parade.back_ups_left == 0
 }
 
-test "so does any other routine" (sun: Sun, opening: Beat, rest: List<Beat>) {
+test "the referee agrees with any routine" (sun: Sun, opening: Beat, rest: List<Beat>) {
   set_time_limit(120s)
   _ = refereed(sun, [opening] + rest)
 }
@@ -243,7 +243,7 @@ fn perfect_start(sun: Sun, ticks: Int) -> List<Beat> {
 // A perfect dance lasts 2,016 ticks.
 type Tick = Int where 1 <= it < 2016
 
-test "so does backing up anywhere in a perfect dance, whatever she does next" (
+test "the referee agrees when she backs up anywhere in a perfect dance, whatever follows" (
   sun: Sun,
   tick: Tick,
   rest: u8,
@@ -253,14 +253,14 @@ test "so does backing up anywhere in a perfect dance, whatever she does next" (
   _ = refereed(sun, perfect_start(sun, tick) + [Beat { key: :b, rest }] + next)
 }
 
-test "so does backing up early in each block, and whirling" {
+test "the referee agrees when she backs up early in each block, and whirls" {
   set_time_limit(120s)
   start = perfect_start(:morning, 224 * each(1..9) + 68)
   whirl = Beat { key: each(DanceKey.d, DanceKey.a), rest: 255 }
   _ = refereed(:morning, start + [Beat { key: :b, rest: 0 }, whirl])
 }
 
-test "so does backing up late in each block, with a second back-up soon after" {
+test "the referee agrees when she backs up late in each block, and again soon after" {
   set_time_limit(120s)
   start = perfect_start(:morning, 224 * each(1..=9) - 10)
   _ = refereed(
@@ -273,7 +273,7 @@ test "so does backing up late in each block, with a second back-up soon after" {
   )
 }
 
-test "so does trying to back up at the very start, or with none left" {
+test "the referee agrees when she tries to back up at the very start, or with none left" {
   rest = each(u8(0), u8(20))
   spent = List.filled(each(0, 3), Beat { key: :b, rest })
   _ = refereed(:morning, spent + [Beat { key: :b, rest: 0 }, Beat { key: :d, rest: 59 }])
