@@ -1,4 +1,5 @@
-// The game's colors. Whatever matters to play also has its own glyph, for terminals without color.
+// The game's colors. Without them, walls, shadows, faces, booths and ribbons still have their own
+// glyphs, but the three parts' beams and panels look alike.
 import extra/tui { Color }
 import ./contest { Medal }
 import ./costume { Part }

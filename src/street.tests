@@ -4,6 +4,9 @@ import ./route { Heading }
 import ./screens { place_of }
 import ./spectator { Spectator }
 
+// The street has 21 rows of a terminal that's 80 by 24.
+const smallest_street = (80, 21)
+
 data Cell { glyph: Char, style: Style }
 
 // A cell's place in the city. It's half a tile wide, so `column` is twice a tile's x, or one more.
@@ -48,8 +51,9 @@ fn Picture.new(parade: Parade, size: (Int, Int)) -> Picture {
   Picture { cells, top_left: Spot { column: left, row: top }, sun_label, judge_mark }
 }
 
-// Shows `check` a hundred or so pictures from one parade, under each sun. She whirls through all
-// the lanes, and is drawn on the smallest terminal and on a larger one of an odd size.
+// Shows `check` a hundred or so moments of one parade, under each sun. She whirls through all
+// the lanes, and is drawn in the smallest street, in one with an even number of rows, and in a
+// larger one with an odd number of columns.
 fn watch_parade(check: fn(Parade, Picture)) {
   var parade = Parade.new(each(Sun.all))
   parade.pose = costume.Pose { facing: 0, spin: :clockwise, is_right_open: true }
@@ -58,7 +62,13 @@ fn watch_parade(check: fn(Parade, Picture)) {
     if parade.ticks % 70 == 0 { parade.pose.is_left_open = not parade.pose.is_left_open }
     parade.tick()
     if parade.ticks % 23 == 0 {
-      check(parade, Picture(parade, if parade.ticks % 4 == 0 { (121, 37) } else { (80, 22) }))
+      sizes: List<(Int, Int)> = if parade.ticks % 4 == 0 {
+        [(121, 37)]
+      } else {
+        [smallest_street, (80, 22)]
+      }
+
+      for size in sizes { check(parade, Picture(parade, size)) }
     }
   }
 }
@@ -323,9 +333,8 @@ fn Picture.booth(self, block: Block) -> List<(Char, Color)> {
   })
 }
 
-// The street has 21 rows of a terminal that's 80 by 24.
 fn picture_at(time: Duration, dance: Str) -> Picture {
-  Picture(dances.danced(:morning, dance, time), (80, 21))
+  Picture(dances.danced(:morning, dance, time), smallest_street)
 }
 
 test "a judge's booth goes quiet when she leaves their block, and is bright if she backs into it" {
@@ -361,7 +370,7 @@ const arrow_ways = Map.of_pairs([
 
 test "a mark at the edge points to this block's judge just when they're out of sight" {
   set_time_limit(120s)
-  (columns, rows) = each((80, 21), (80, 22), (41, 9))
+  (columns, rows) = each(smallest_street, (80, 22), (41, 9))
   var parade = Parade.new(each(Sun.all)), marks_seen = 0
   parade.pose.facing = parade.sun.bearing
   while not parade.is_over() {
