@@ -2,48 +2,35 @@
 //
 // term_ui runs the view for each of them, but only paints after the last. On a large terminal, a
 // view that drew for every one would fall further and further behind a held key.
-import colors
+//
+// Careful: that term_ui paints just once after each read is only measured, and isn't documented.
+// ScreenIo is experimental, too. So run slow/pace.stet after a toolchain update.
 import screen_io { ScreenIo }
 import extra/term_ui as ui
 import extra/tui { InputParser }
 
 // A longer paste is parsed in pieces, and none of them counts as a key.
-const max_pending_bytes = 4096
+pub const max_pending_bytes = 4096
 
-const ctrl_l = 0x0c
+pub shared port Backlog = Counter { count_in, count_off, clear, is_empty }
 
-// A Ctrl-L that comes this soon after another is a repeat.
-const repeat_time = 1s
-
-pub shared port Backlog = Counter { admit, count_off, clear, is_empty }
-
-pub type Counter { parser: InputParser, keys: Size = 0, last_ctrl_l: MonotonicTime? = none }
+pub type Counter { parser: InputParser, keys: Size = 0 }
 
 pub fn Counter.new() -> Counter { Counter { parser: InputParser.new(max_pending_bytes) } }
 
-// Counts the keys in one read from the terminal, and returns whether term_ui should be given it.
-fn Counter.admit(edit self, input: [u8], now: MonotonicTime) -> Bool {
-  // term_ui stops its clock while it repaints for a Ctrl-L, so one that's held only repaints once.
-  if input.all(byte => byte == ctrl_l) {
-    previous = replace(edit @last_ctrl_l, now)
-    if previous is some(time) and now - time < repeat_time { return false }
-  }
-
+// Starts the count afresh, with the keys in a read that term_ui is about to get.
+fn Counter.count_in(edit self, input: [u8]) {
   is_mid_sequence = @parser.is_waiting()
   @parser.push(input)
 
-  var keys = 0, unknown_bytes = 0
+  var keys = 0
   while @parser.next() is some(event) {
     if event is :key(_, _) { keys += 1 }
-    if event is :unknown(sequence) { unknown_bytes += sequence.size }
   }
 
   // Up to two Escs can be waiting here that term_ui has timed out and handled. Too low a count only
   // costs a drawing or two.
   @keys = if is_mid_sequence { max(keys - 2, 0) } else { keys }
-
-  // A key that term_ui can't name, such as the keypad's 5, runs the view but can't be counted off.
-  is_mid_sequence or unknown_bytes != input.size
 }
 
 fn Counter.count_off(edit self) {
@@ -52,40 +39,35 @@ fn Counter.count_off(edit self) {
 
 fn Counter.clear(edit self) { @keys = 0 }
 
+// Until it's empty, nothing that the view draws will be painted.
 fn Counter.is_empty(self) -> Bool { @keys == 0 }
 
-// Whether more keys are waiting, so that this pass won't be painted. Call it once in each pass.
-pub fn has_more_keys() -> Bool {
+// Takes the key that this pass of the view is handling, if any, off the backlog. Call it once in
+// each pass.
+pub fn update() {
   ui.intercept_keys(event => {
     if event is :key(_, _) { Backlog.count_off() }
     false
   })
 
-  // If term_ui ever finds fewer keys than were counted, the screen mustn't stay blank.
-  if not Backlog.is_empty() and ui.after("backlog", 1ms) { Backlog.clear() }
-  not Backlog.is_empty()
+  clear_if_stuck()
 }
 
-// The terminal, with its input going by way of the backlog.
+// If term_ui ever finds fewer keys than were counted, the screen mustn't stay blank. So this sets a
+// timer, which gives up on the rest.
+fn clear_if_stuck() {
+  if not Backlog.is_empty() and ui.after("backlog", 1ms) { Backlog.clear() }
+}
+
+// The terminal, with the keys of each read counted into the backlog.
 pub data CountingScreen {}
 
 pub CountingScreen is ScreenIo {
-  fn read(self, max_bytes: Size) -> ScreenIo.read {
-    loop {
-      match ScreenIo.read(max_bytes) {
-        :bytes(input) => if Backlog.admit(input, Clock.monotonic()) { return :bytes(input) }
-        other => return other
-      }
-    }
-  }
+  forward size, palette, is_full_screen, hold, release, draw, write, wait_for_resize, suspend
 
-  fn size(self) -> (Int, Int) { ScreenIo.size() }
-  fn palette(self) -> colors.ColorSupport { ScreenIo.palette() }
-  fn is_full_screen(self) -> Bool { ScreenIo.is_full_screen() }
-  fn hold(self) { ScreenIo.hold() }
-  fn release(self) { ScreenIo.release() }
-  fn draw(self, text: Str) -> ScreenIo.draw { ScreenIo.draw(text) }
-  fn write(self, text: Str) { ScreenIo.write(text) }
-  fn wait_for_resize(self) -> ScreenIo.wait_for_resize { ScreenIo.wait_for_resize() }
-  fn suspend(self) -> ScreenIo.suspend { ScreenIo.suspend() }
+  fn read(self, max_bytes: Size) -> ScreenIo.read {
+    answer = ScreenIo.read(max_bytes)
+    if answer is :bytes(input) { Backlog.count_in(input) }
+    answer
+  }
 }

@@ -41,7 +41,7 @@ pub fn Game.in_midday_march() -> Game {
 
 // The keys all arrive together.
 pub fn Game.press(edit self, keys: Str) {
-  _ = Backlog.admit(keys.bytes, Clock.monotonic())
+  Backlog.count_in(keys)
   @session.send_keys(keys)
   _ = @screen()
 }

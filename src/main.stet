@@ -9,6 +9,7 @@ import terminal
 import extra/term_ui as ui
 import ./app { App }
 import ./backlog { Backlog, Counter, CountingScreen }
+import ./input_filter { FilteredScreen, InputFilter, Sieve }
 import ./records
 import ./view
 
@@ -29,12 +30,9 @@ fn book_file(options: Options) -> Path? {
   settings.path("HOME/.sequins-records") catch _ { none }
 }
 
-// How long the program has to finish after a signal such as SIGTERM.
-const time_to_stop = 5s
-
-// Takes over the terminal, runs the view until it ends, and then puts the terminal back.
-fn run_on_screen(edit app: App, book: Path?) -> ui.Ending {
-  (ending, received) = terminal.full_screen(time_to_stop, screen => with ScreenIo = screen.io() {
+fn run_view(edit app: App, book: Path?) -> ui.Ending {
+  // Input goes through the filter first, so the backlog counts just what term_ui gets.
+  with InputFilter = Sieve.new(), ScreenIo = FilteredScreen {} {
     with Backlog = Counter.new(), ScreenIo = CountingScreen {} {
       ui.run(
         edit app,
@@ -42,6 +40,16 @@ fn run_on_screen(edit app: App, book: Path?) -> ui.Ending {
         (edit draft, edit provider) => with ui.View = edit provider { view.show(edit draft, book) },
       )
     }
+  }
+}
+
+// How long the program has to finish after a signal such as SIGTERM.
+const time_to_stop = 5s
+
+// Takes over the terminal, runs the view until it ends, and then puts the terminal back.
+fn run_on_screen(edit app: App, book: Path?) -> ui.Ending {
+  (ending, received) = terminal.full_screen(time_to_stop, screen => with ScreenIo = screen.io() {
+    run_view(edit app, book)
   })
 
   // If a signal stopped the program, it exits by that signal once main has returned.

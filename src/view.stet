@@ -1,7 +1,7 @@
 // What the screen shows, and what each key does.
 import extra/term_ui as ui
 import ./app { App }
-import ./backlog
+import ./backlog { Backlog }
 import ./dashboard
 import ./finale
 import ./metronome
@@ -39,7 +39,8 @@ pub fn show(edit app: App, book_file: Path?) {
   }
 
   app.consult_book(book_file)
-  if not backlog.has_more_keys() { draw(app) }
+  backlog.update()
+  if Backlog.is_empty() { draw(app) }
 }
 
 fn draw(app: App) {
