@@ -79,19 +79,22 @@ pub fn Contest.card(self, block: Block) -> Card { @cards[Int(block)] }
 
 pub fn Contest.total(self) -> Ribbons { @cards.sum(card => card.ribbons.list().size) }
 
-// What a tick means for the ribbons of the block that she's in: whether she can win them, only
-// keeps what she has, or loses them.
-pub type Ruling = may_win | keeps | loses
+// What a tick means for her ribbons: she may win one block's, loses one block's, or keeps just what
+// she has.
+pub type Ruling = may_win(Block) | loses(Block) | keeps
 
-// Passes one tick, in which the dancer is in block `here`. That's none if her block's ribbons are
-// already settled. The crowd has already seen these beams.
-pub fn Contest.watch(edit self, beams: [Beam], crowd: Crowd, here: Block?, ruling: Ruling) {
+// Passes one tick. The crowd has already seen these beams.
+pub fn Contest.watch(edit self, beams: [Beam], crowd: Crowd, ruling: Ruling) {
   claim every block: Block {
-    is_judged((old self).card(block), @card(block), block, beams, crowd, here, ruling)
+    is_judged((old self).card(block), @card(block), block, beams, crowd, ruling)
   }
 
   if edit @news is some(news) { news.age += 1 }
-  if here is some(block) { @mark_card(block, beams, ruling) }
+  match ruling {
+    :may_win(block) => @award(block, beams)
+    :loses(block) => @take_back(block)
+    :keeps => {}
+  }
 
   // Every judge keeps track, since a flash can begin before she enters their block.
   for block in Block.all {
@@ -102,16 +105,19 @@ pub fn Contest.watch(edit self, beams: [Beam], crowd: Crowd, here: Block?, rulin
   }
 }
 
-fn Contest.mark_card(edit self, here: Block, beams: [Beam], ruling: Ruling) {
-  card = @card(here)
-  if ruling is :loses {
-    @cards[Int(here)].ribbons = Parts {}
-    if not card.ribbons.is_empty() { @news = News { change: :lost(card.ribbons) } }
-  } else if ruling is :may_win and parts_on(judge_of(here), beams).is_empty() {
-    won = parts_where(part => card.flash.has(part) and not card.ribbons.has(part))
-    @cards[Int(here)].ribbons = card.ribbons.union(won)
-    if not won.is_empty() { @news = News { change: :won(won) } }
-  }
+// Gives her the ribbons of a flash that has just passed from this block's judge, if one has.
+fn Contest.award(edit self, block: Block, beams: [Beam]) {
+  if not parts_on(judge_of(block), beams).is_empty() { return }
+  card = @card(block)
+  won = parts_where(part => card.flash.has(part) and not card.ribbons.has(part))
+  @cards[Int(block)].ribbons = card.ribbons.union(won)
+  if not won.is_empty() { @news = News { change: :won(won) } }
+}
+
+fn Contest.take_back(edit self, block: Block) {
+  lost = @card(block).ribbons
+  @cards[Int(block)].ribbons = Parts {}
+  if not lost.is_empty() { @news = News { change: :lost(lost) } }
 }
 
 fn parts_on(face: Tile, beams: [Beam]) -> Parts {
@@ -125,7 +131,6 @@ pub spec fn is_judged(
   block: Block,
   beams: [Beam],
   crowd: Crowd,
-  here: Block?,
   ruling: Ruling,
 ) -> Bool {
   face = judge_of(block)
@@ -134,12 +139,8 @@ pub spec fn is_judged(
   every part: Part {
     is_touched = any beam in beams { beam.mirror.part == part and beam.end.tile() == face }
     has_passed = was.flash.has(part) and not is_lit
+    is_won = ruling == :may_win(block) and has_passed
     now.flash.has(part) == (is_flashed and (was.flash.has(part) or is_touched))
-      and now.ribbons.has(part)
-        == if here == some(block) {
-          ruling is not :loses and (was.ribbons.has(part) or (ruling is :may_win and has_passed))
-        } else {
-          was.ribbons.has(part)
-        }
+      and now.ribbons.has(part) == (ruling != :loses(block) and (was.ribbons.has(part) or is_won))
   }
 }

@@ -189,7 +189,7 @@ test "all 27 ribbons can be won under each sun" {
 }
 
 // One tick, in which these parts' beams end on Market Ave's judge.
-data Exposure { parts: List<Part> = [], here: Block = :market, ruling: Ruling = :may_win }
+data Exposure { parts: List<Part> = [], ruling: Ruling = :may_win(:market) }
 
 fn ribbons_after(exposures: [Exposure]) -> List<Part> {
   var contest = Contest.new(), crowd = Crowd.new()
@@ -200,7 +200,7 @@ fn ribbons_after(exposures: [Exposure]) -> List<Part> {
     })
 
     crowd.watch(beams.map(beam => beam.target()), Cheer { applause: 1, tick: 0 })
-    contest.watch(beams, crowd, exposure.here, exposure.ruling)
+    contest.watch(beams, crowd, exposure.ruling)
   }
 
   contest.card(:market).ribbons.list()
@@ -222,12 +222,15 @@ test "parts that take turns can add up to a glare, and light during the squint w
 
 test "where she is, and whether the band can see, only matter as the flash passes" {
   lit = Exposure { parts: [:cape] }
-  expect ribbons_after([Exposure { ..lit, here: :station }, Exposure {}]) == [:cape]
-  dazzled = each(Ruling.keeps, Ruling.loses)
+  expect ribbons_after([Exposure { ..lit, ruling: :may_win(:station) }, Exposure {}]) == [:cape]
+  dazzled = each(Ruling.keeps, Ruling.loses(:market))
   expect ribbons_after([Exposure { ..lit, ruling: dazzled }, Exposure {}]) == [:cape]
 
   // A flash that was wasted isn't kept for later.
-  wasted =
-    each(Exposure { here: :station }, Exposure { here: :chapel }, Exposure { ruling: dazzled })
+  wasted = each(
+    Exposure { ruling: :may_win(:station) },
+    Exposure { ruling: :may_win(:chapel) },
+    Exposure { ruling: dazzled },
+  )
   expect ribbons_after([lit, wasted, Exposure {}]) == []
 }

@@ -225,18 +225,20 @@ pub fn Parade.tick(edit self) {
   claim if not (old self).is_over() {
     beams = beams_in_tick(old self, self)
     is_dazzled = any drummer in @band.drummers { drummer.dazzled_for > 0 }
-    ruling: Ruling = if hits_band(old self, self) and @ticks > @grace_until {
-      :loses
+    here = route.block_at(@step())
+    ruling: Ruling = if @is_in_settled_block() {
+      :keeps
+    } else if hits_band(old self, self) and @ticks > @grace_until {
+      :loses(here)
     } else if is_dazzled {
       :keeps
     } else {
-      :may_win
+      :may_win(here)
     }
 
-    here = if @is_in_settled_block() { none } else { some(route.block_at(@step())) }
     every block: Block {
       (was, now) = ((old @contest).card(block), @contest.card(block))
-      is_judged(was, now, block, beams, @crowd, here, ruling)
+      is_judged(was, now, block, beams, @crowd, ruling)
     }
   }
 
@@ -276,16 +278,16 @@ pub fn Parade.tick(edit self) {
 
   @band.watch(lit, @step())
   @crowd.watch(lit, Cheer { applause: @cheer_worth(lit.size), tick: @ticks })
-  here = if @is_in_settled_block() { none } else { some(@block()) }
-  @contest.watch(beams, @crowd, here, @ruling(is_band_hit))
+  @contest.watch(beams, @crowd, @ruling(is_band_hit))
   prove beams == beams_in_tick(old self, self)
   prove is_band_hit == hits_band(old self, self)
 }
 
 // Any dazzle stops her winning ribbons, but one that's only wearing off takes none back.
 fn Parade.ruling(self, is_band_hit: Bool) -> Ruling {
-  if is_band_hit and @ticks > @grace_until { return :loses }
-  if @band.dazzled_count() > 0 { :keeps } else { :may_win }
+  if @is_in_settled_block() { return :keeps }
+  if is_band_hit and @ticks > @grace_until { return :loses(@block()) }
+  if @band.dazzled_count() > 0 { :keeps } else { :may_win(@block()) }
 }
 
 // A tick's light is traced once everyone has moved, and before anyone has reacted to it.
