@@ -24,6 +24,7 @@ pub fn App.new(sun: Sun) -> App {
   App { parade: Parade.new(sun) }
 }
 
+// The 3 is the rule's own number, so that a slip in the parade's constant fails the proof.
 spec fn is_new_visit(app: App, sun: Sun) -> Bool {
   app.stage is :rehearsing
     and app.parade.sun == sun
@@ -117,6 +118,8 @@ pub fn App.proceed(edit self) {
 pub fn App.back_up(edit self) {
   claim @stage == old @stage
   claim @stage is :paused or identical(self, old self)
+
+  // The 16 is the rule's own number, so that a slip in the parade's constant fails the proof.
   claim if @stage is :paused and (old @parade).back_ups_left > 0 {
     @parade.step() == max((old @parade).step() - 16, 0)
   }

@@ -16,6 +16,8 @@ const progress_per_step = 56
 const full_pace = 8
 const finish_line = route.last_step * progress_per_step
 
+// The claims write out 16, 3 and 40 where the code uses the next three constants. That's on
+// purpose, so that a slip in a constant fails the proof.
 const back_up_steps = 16
 const back_ups_per_parade = 3
 
@@ -193,71 +195,19 @@ pub fn Parade.tick(edit self) {
   claim (old self).is_over() or @ticks == old @ticks + 1
 
   claim terminates
+  claim only_beams_dazzle(old self, self, beams_in_tick(old self, self))
 
-  // Each spectator reacts to whether a beam ends on them.
-  claim if not (old self).is_over() {
+  // After the finish, nothing changes what the map shows. Until then, everyone answers to the
+  // light.
+  claim if (old self).is_over() {
+    identical(self, old self)
+  } else {
     beams = beams_in_tick(old self, self)
-    cheer = Cheer { applause: @cheer_worth(beams.size), tick: @ticks }
-    every tile, was in (old @crowd).people {
-      @crowd.people.get(tile) is some(now) and reacts(was, now, lands_on(beams, tile), cheer)
-    }
+    crowd_reacts_to_light(old self, self, beams)
+      and band_reacts_to_light(old self, self, beams)
+      and judges_mark_cards(old self, self, beams)
+      and loses_ribbons_just_for_a_foul(old self, self, beams)
   }
-
-  // So does each drummer.
-  claim if not (old self).is_over() {
-    every index, was in (old @band).drummers {
-      is_lit = lands_on(beams_in_tick(old self, self), was.tile(@step()))
-      @band.drummers[index].dazzled_for
-        == if is_lit { band.dazzle_ticks } else { max(was.dazzled_for - 1, 0) }
-    }
-  }
-
-  // A touch never dazzles. It takes a beam that crosses to the drummer from a tile with none on it.
-  claim every index, was in (old @band).drummers {
-    @band.drummers[index].dazzled_for <= was.dazzled_for
-      or any beam in beams_in_tick(old self, self) {
-        beam.end.tile() == was.tile(@step())
-          and (old @band).drummers.all(drummer => drummer.tile(@step()) != beam.mirror.at.tile())
-      }
-  }
-
-  // Each judge marks their card by that same light, and by where she and the band are now.
-  claim if not (old self).is_over() {
-    beams = beams_in_tick(old self, self)
-    is_dazzled = any drummer in @band.drummers { drummer.dazzled_for > 0 }
-    here = route.block_at(@step())
-    ruling: Ruling = if @is_in_settled_block() {
-      :keeps
-    } else if hits_band(old self, self) and @ticks > @grace_until {
-      :loses(here)
-    } else if is_dazzled {
-      :keeps
-    } else {
-      :may_win(here)
-    }
-
-    every block: Block {
-      (was, now) = ((old @contest).card(block), @contest.card(block))
-      is_judged(was, now, block, beams, @crowd, ruling)
-    }
-  }
-
-  // She loses a ribbon just when a beam lands on a drummer while she's in its unsettled block,
-  // unless she has only just backed up.
-  claim if not (old self).is_over() {
-    is_foul = hits_band(old self, self) and @ticks > @grace_until
-    every block: Block {
-      every part: Part {
-        if (old @contest).card(block).ribbons.has(part) {
-          is_lost = not @contest.card(block).ribbons.has(part)
-          is_lost == (is_foul and block == @block() and not @is_in_settled_block())
-        }
-      }
-    }
-  }
-
-  // After the finish, nothing changes what the map shows.
-  claim if (old self).is_over() { identical(self, old self) }
 
   if @is_over() { return }
   @ticks += 1
@@ -278,9 +228,11 @@ pub fn Parade.tick(edit self) {
 
   @band.watch(lit, @step())
   @crowd.watch(lit, Cheer { applause: @cheer_worth(lit.size), tick: @ticks })
-  @contest.watch(beams, @crowd, @ruling(is_band_hit))
+  ruling = @ruling(is_band_hit)
+  @contest.watch(beams, @crowd, ruling)
   prove beams == beams_in_tick(old self, self)
-  prove is_band_hit == hits_band(old self, self)
+  prove is_band_hit == hits_band(old self, self, beams)
+  prove ruling == due_ruling(old self, self, beams)
 }
 
 // Any dazzle stops her winning ribbons, but one that's only wearing off takes none back.
@@ -288,6 +240,75 @@ fn Parade.ruling(self, is_band_hit: Bool) -> Ruling {
   if @is_in_settled_block() { return :keeps }
   if is_band_hit and @ticks > @grace_until { return :loses(@block()) }
   if @band.dazzled_count() > 0 { :keeps } else { :may_win(@block()) }
+}
+
+// The more beams are in the air, the louder the cheer, as far as the band's groove allows. Without
+// that limit, slowing the march would only give the dancer more time.
+pub fn Parade.cheer_worth(self, beams: Size) -> Size { max(min(beams, @band.groove()), 1) }
+
+// The rules that a tick keeps, each in terms of the parade before it and after it.
+
+// Each spectator reacts to whether a beam ends on them.
+spec fn crowd_reacts_to_light(before: Parade, after: Parade, beams: [Beam]) -> Bool {
+  cheer = Cheer { applause: after.cheer_worth(beams.size), tick: after.ticks }
+  every tile, was in before.crowd.people {
+    after.crowd.people.get(tile) is some(now) and reacts(was, now, lands_on(beams, tile), cheer)
+  }
+}
+
+// A beam dazzles the drummer that it ends on, and any other's dazzle wears off.
+spec fn band_reacts_to_light(before: Parade, after: Parade, beams: [Beam]) -> Bool {
+  every index, was in before.band.drummers {
+    is_lit = lands_on(beams, was.tile(after.step()))
+    after.band.drummers[index].dazzled_for
+      == if is_lit { band.dazzle_ticks } else { max(was.dazzled_for - 1, 0) }
+  }
+}
+
+// A touch never dazzles. It takes a beam that crosses to the drummer from a tile with none on it.
+spec fn only_beams_dazzle(before: Parade, after: Parade, beams: [Beam]) -> Bool {
+  every index, was in before.band.drummers {
+    after.band.drummers[index].dazzled_for <= was.dazzled_for or any beam in beams {
+      beam.end.tile() == was.tile(after.step())
+        and before.band.drummers.all(drummer => drummer.tile(after.step()) != beam.mirror.at.tile())
+    }
+  }
+}
+
+// Each judge marks their card by the tick's light, and by the ruling that's due.
+spec fn judges_mark_cards(before: Parade, after: Parade, beams: [Beam]) -> Bool {
+  ruling = due_ruling(before, after, beams)
+  every block: Block {
+    (was, now) = (before.contest.card(block), after.contest.card(block))
+    is_judged(was, now, block, beams, after.crowd, ruling)
+  }
+}
+
+// This doesn't call `Parade.ruling`, so that a slip in that fails the proof.
+spec fn due_ruling(before: Parade, after: Parade, beams: [Beam]) -> Ruling {
+  here = route.block_at(after.step())
+  is_dazzled = any drummer in after.band.drummers { drummer.dazzled_for > 0 }
+  if after.is_in_settled_block() { return :keeps }
+  if is_foul(before, after, beams) { return :loses(here) }
+  if is_dazzled { :keeps } else { :may_win(here) }
+}
+
+// She loses a ribbon just when there's a foul while she's in its unsettled block.
+spec fn loses_ribbons_just_for_a_foul(before: Parade, after: Parade, beams: [Beam]) -> Bool {
+  every block: Block {
+    every part: Part {
+      if before.contest.card(block).ribbons.has(part) {
+        is_lost = not after.contest.card(block).ribbons.has(part)
+        is_at_stake = block == after.block() and not after.is_in_settled_block()
+        is_lost == (is_at_stake and is_foul(before, after, beams))
+      }
+    }
+  }
+}
+
+// A beam lands on a drummer, and she hasn't only just backed up.
+spec fn is_foul(before: Parade, after: Parade, beams: [Beam]) -> Bool {
+  hits_band(before, after, beams) and after.ticks > after.grace_until
 }
 
 // A tick's light is traced once everyone has moved, and before anyone has reacted to it.
@@ -299,12 +320,6 @@ spec fn lands_on(beams: [Beam], tile: Tile) -> Bool {
   any beam in beams { beam.end.tile() == tile }
 }
 
-spec fn hits_band(before: Parade, after: Parade) -> Bool {
-  any drummer in before.band.drummers {
-    lands_on(beams_in_tick(before, after), drummer.tile(after.step()))
-  }
+spec fn hits_band(before: Parade, after: Parade, beams: [Beam]) -> Bool {
+  any drummer in before.band.drummers { lands_on(beams, drummer.tile(after.step())) }
 }
-
-// The more beams are in the air, the louder the cheer, as far as the band's groove allows. Without
-// that limit, slowing the march would only give the dancer more time.
-pub fn Parade.cheer_worth(self, beams: Size) -> Size { max(min(beams, @band.groove()), 1) }
