@@ -25,8 +25,8 @@ pub fn Drummer.tile(self, step: Int) -> Tile { route.place(step - @post.steps_be
 pub const full_groove = 7
 const ticks_per_groove = 30
 
-// `unsettled_for` is how many more ticks of clear sight the band needs to be back in full groove.
-pub type Band { pub readonly drummers: List<Drummer>, unsettled_for: Size = 0 }
+// `ticks_to_full_groove` only runs down while every drummer can see.
+pub type Band { pub readonly drummers: List<Drummer>, ticks_to_full_groove: Size = 0 }
   claim @drummers.size == 5
 
 pub fn Band.new() -> Band { Band { drummers: Post.all.map(post => Drummer { post }) } }
@@ -36,7 +36,9 @@ pub fn Band.tiles(self, step: Int) -> List<Tile> { @drummers.map(drummer => drum
 pub fn Band.dazzled_count(self) -> Size { @drummers.count(drummer => drummer.is_dazzled()) }
 
 // It drops to 1 while any drummer is dazzled, and then climbs back.
-pub fn Band.groove(self) -> Int { full_groove - @unsettled_for.ceil_div(ticks_per_groove) }
+pub fn Band.groove(self) -> Int {
+  full_groove - @ticks_to_full_groove.ceil_div(ticks_per_groove)
+}
 
 // Passes one tick, in which beams end on the `lit` tiles.
 pub fn Band.watch(edit self, lit: [Tile], step: Int) {
@@ -61,8 +63,8 @@ pub fn Band.watch(edit self, lit: [Tile], step: Int) {
   }
 
   if @dazzled_count() > 0 {
-    @unsettled_for = (full_groove - 1) * ticks_per_groove
-  } else if @unsettled_for > 0 {
-    @unsettled_for -= 1
+    @ticks_to_full_groove = (full_groove - 1) * ticks_per_groove
+  } else if @ticks_to_full_groove > 0 {
+    @ticks_to_full_groove -= 1
   }
 }
