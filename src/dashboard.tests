@@ -1,3 +1,4 @@
+import extra/tui { Color }
 import ./city { Sun }
 import ./costume { Pose, Spin }
 import ./dances { danced }

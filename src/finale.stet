@@ -1,9 +1,10 @@
 // The map of applause and ribbons by block that ends a parade.
 import extra/tui { Frame, Run }
+import ./awards
 import ./contest { Medal, Parts, all_ribbons }
 import ./costume { Part }
 import ./crowd { spectators_per_block }
-import ./dashboard { centered, ink, write }
+import ./lettering { centered, clear, ink, write }
 import ./palette
 import ./parade { Parade }
 import ./records { Standing }
@@ -55,10 +56,10 @@ pub fn draw(edit frame: Frame, parade: Parade, standing: Standing) {
   left = max(frame.columns - blocks_across * block_columns - 18, 0) / 2
   grid = Grid { left, top: top + 5, block_columns, block_rows }
 
-  dashboard.clear(edit frame)
+  clear(edit frame)
   draw_summary(edit frame, top, parade, tallies)
   centered(edit frame, top + 2, ribbon_summary(parade.contest.total()))
-  centered(edit frame, top + 3, dashboard.record_line(parade.sun, standing))
+  centered(edit frame, top + 3, awards.record_line(parade.sun, standing))
   for block in Block.all {
     draw_block(edit frame, grid, block, tallies[Int(block)], parade.contest.card(block).ribbons)
   }
@@ -85,7 +86,7 @@ fn draw_summary(edit frame: Frame, row: Int, parade: Parade, tallies: [Tally]) {
 // The total and what it earns, and then a key to the ribbons under each block's name.
 fn ribbon_summary(total: Int) -> List<Run> {
   prize = if contest.medal_for(total) is some(medal) {
-    dashboard.medal_badge(medal)
+    awards.medal_badge(medal)
   } else {
     ink("{Medal.bronze.least - total} short of bronze")
   }
@@ -118,7 +119,7 @@ fn draw_block(edit frame: Frame, grid: Grid, block: Block, score: Tally, ribbons
       ink(" from {score.cheers}/{spectators_per_block}", palette.faint),
     ],
     Part.all.map(part => {
-      (glyph, color) = dashboard.ribbon_look(part, ribbons)
+      (glyph, color) = awards.ribbon_look(part, ribbons)
       ink("{glyph} ", color)
     }),
   ])

@@ -1,9 +1,10 @@
 // The rules, which are shown above the street until the parade sets off.
 import extra/tui { Frame, Run }
+import ./awards
 import ./city { Sun }
 import ./contest { Medal }
 import ./costume { Part }
-import ./dashboard { centered, choice, ink, write }
+import ./lettering { badge, centered, clear, ink, write }
 import ./palette
 import ./records { Standing }
 import ./sprites { Sprite }
@@ -20,7 +21,7 @@ const rules: List<(Sprite, Sprite, Str)> = [
 ]
 
 pub fn draw(edit frame: Frame, sun: Sun, standing: Standing) {
-  dashboard.clear(edit frame)
+  clear(edit frame)
   centered(edit frame, 0, [
     ink("◆◆ ", palette.sequins(:left_arm)),
     ink("S E Q U I N S   D O W N   T H E   A V E N U E", palette.gold),
@@ -45,7 +46,7 @@ pub fn draw(edit frame: Frame, sun: Sun, standing: Standing) {
 
   for index, line in contest_rules() { write(edit frame, margin, 3 + rules.size + index, line) }
 
-  suns = Sun.all.map(each => choice(each.name, palette.paper, is_on: each == sun))
+  suns = Sun.all.map(each => badge(each.name, palette.paper, is_lit: each == sun))
   centered(
     edit frame,
     10,
@@ -57,9 +58,9 @@ pub fn draw(edit frame: Frame, sun: Sun, standing: Standing) {
     ] + suns,
   )
 
-  var best = dashboard.record_line(sun, standing)
+  var best = awards.record_line(sun, standing)
   if standing is :kept(_, now) and contest.medal_for(now.ribbons) is some(medal) {
-    best.extend([ink(" "), dashboard.medal_badge(medal)])
+    best.extend([ink(" "), awards.medal_badge(medal)])
   }
 
   centered(edit frame, 11, best)

@@ -4,6 +4,7 @@ import ./app { App }
 import ./backlog { Backlog }
 import ./dashboard
 import ./finale
+import ./lettering
 import ./metronome
 import ./parade { Parade }
 import ./street
@@ -102,7 +103,7 @@ fn draw(app: App) {
       ("r", "start over"),
       ("q", "quit"),
     ])
-    :just_finished => dashboard.clear(edit frame)
+    :just_finished => lettering.clear(edit frame)
     :finished => dashboard.draw_menu(edit frame, "", [("Enter", "march again"), ("q", "quit")])
   })
 }
