@@ -39,8 +39,31 @@ const blocks_down = 2
 const min_block_columns = 20
 const min_block_rows = 5
 
+// The blocks grow no larger than this, so a larger screen has margins.
+const max_block_columns = 26
+const max_block_rows = 9
+
+// The room around the route. The last blocks' labels are to its right, and the summary is above it.
+// The rows from its bottom street down have that street's labels, and end with the legend.
+const label_columns = 18
+const summary_rows = 5
+const footer_rows = 6
+
 // Where the map's crossings fall on the screen.
 data Grid { left: Int, top: Int, block_columns: Int, block_rows: Int }
+
+fn Grid.centered_in(frame: Frame) -> Grid {
+  columns = frame.columns - label_columns
+  rows = frame.rows - summary_rows - footer_rows
+  block_columns = (columns / blocks_across).clamp(min_block_columns, max_block_columns)
+  block_rows = (rows / blocks_down).clamp(min_block_rows, max_block_rows)
+  Grid {
+    left: max(columns - blocks_across * block_columns, 0) / 2,
+    top: max(rows - blocks_down * block_rows, 0) / 2 + summary_rows,
+    block_columns,
+    block_rows,
+  }
+}
 
 fn Grid.crossing(self, x: Int, y: Int) -> (Int, Int) {
   (@left + x * @block_columns, @top + y * @block_rows)
@@ -48,13 +71,8 @@ fn Grid.crossing(self, x: Int, y: Int) -> (Int, Int) {
 
 pub fn draw(edit frame: Frame, parade: Parade, standing: Standing) {
   tallies = tally.by_block(parade.crowd.people.values())
-
-  // The labels need 18 columns to the right, and the summary and the legend need 11 rows.
-  block_columns = ((frame.columns - 18) / blocks_across).clamp(min_block_columns, 26)
-  block_rows = ((frame.rows - 11) / blocks_down).clamp(min_block_rows, 9)
-  top = max(frame.rows - blocks_down * block_rows - 11, 0) / 2
-  left = max(frame.columns - blocks_across * block_columns - 18, 0) / 2
-  grid = Grid { left, top: top + 5, block_columns, block_rows }
+  grid = Grid.centered_in(frame)
+  top = grid.top - summary_rows
 
   clear(edit frame)
   draw_summary(edit frame, top, parade, tallies)
@@ -65,7 +83,7 @@ pub fn draw(edit frame: Frame, parade: Parade, standing: Standing) {
   }
 
   draw_ends(edit frame, grid)
-  centered(edit frame, grid.crossing(0, blocks_down).1 + 5, legend())
+  centered(edit frame, grid.crossing(0, blocks_down).1 + footer_rows - 1, legend())
 }
 
 fn draw_summary(edit frame: Frame, row: Int, parade: Parade, tallies: [Tally]) {

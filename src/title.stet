@@ -9,7 +9,11 @@ import ./palette
 import ./records { Standing }
 import ./sprites { Sprite }
 
-pub const rows = 12
+// The game's name is on the top row, and the rules fit between it and the menu.
+const first_rule_row = 2
+const menu_row = 10
+const records_row = menu_row + 1
+pub const rows = records_row + 1
 
 const width = 76
 
@@ -30,7 +34,7 @@ pub fn draw(edit frame: Frame, sun: Sun, standing: Standing) {
 
   margin = max(frame.columns - width, 0) / 2
   for index, (before, after, text) in rules {
-    write(edit frame, margin, 2 + index, [
+    write(edit frame, margin, first_rule_row + index, [
       before.run(),
       ink(" → ", palette.faint),
       after.run(),
@@ -38,18 +42,19 @@ pub fn draw(edit frame: Frame, sun: Sun, standing: Standing) {
     ])
   }
 
-  write(edit frame, margin, 2 + rules.size, [
+  cape_row = first_rule_row + rules.size
+  write(edit frame, margin, cape_row, [
     Sprite.dancer.run(),
     ink("◆◆◆", palette.gold),
     ink("    Your cape only shines in the sun. Try the keys below, then set off."),
   ])
 
-  for index, line in contest_rules() { write(edit frame, margin, 3 + rules.size + index, line) }
+  for index, line in contest_rules() { write(edit frame, margin, cape_row + 1 + index, line) }
 
   suns = Sun.all.map(each => badge(each.name, palette.paper, is_lit: each == sun))
   centered(
     edit frame,
-    10,
+    menu_row,
     [
       ink("Enter", palette.gold),
       ink(" start the parade      "),
@@ -63,7 +68,7 @@ pub fn draw(edit frame: Frame, sun: Sun, standing: Standing) {
     best.extend([ink(" "), awards.medal_badge(medal)])
   }
 
-  centered(edit frame, 11, best)
+  centered(edit frame, records_row, best)
 }
 
 fn contest_rules() -> List<List<Run>> {
