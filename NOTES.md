@@ -31,7 +31,6 @@
 ## Other rules
 
 ### The light
-- The sun doesn't move during a parade.
 - Light is traced 20 times a second. A sweep can skip a face that's more than about 14 tiles away,
   and can stay long enough on a very near one to be a glare.
 - A beam never fades, so it can win a cheer from another block.

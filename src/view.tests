@@ -150,6 +150,18 @@ test "the crowd's faces show a squint and a cheer, and the score follows" {
   expect game.screen().contains("Applause {game.app.parade.crowd.applause()} ")
 }
 
+test "README.md's example wins a cheer within a second, even if d is a second early or late" {
+  time = 50ms * each(40..=80)
+  var game = Game.at_morning_title()
+  game.dance("", until: time)
+  expect game.status().contains("Applause 0 ")
+  game.press("d")
+  game.march_to(time + 1s)
+  expect game.street().contains("^^") and not game.status().contains("Applause 0 ")
+  game.press("qq")
+  expect game.session.has_quit()
+}
+
 test "a dazzled drummer is shown and reported" {
   var game = Game.in_midday_march()
   expect game.screen().count(`\/`) + game.screen().count("||") == 5
